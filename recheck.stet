@@ -1,3 +1,11 @@
 // Rechecks the probes of a bed-of-nails fixture whose pads moved in a board revision.
 
 pub module
+
+import ./revision
+
+pub type Pad = revision.Pad
+pub type Tolerance = revision.Tolerance
+pub type Revision = revision.Revision
+pub type Changes = revision.Changes
+pub type DuplicatePad = revision.DuplicatePad
