@@ -2,6 +2,7 @@
 
 pub module
 
+import ./fixture
 import ./revision
 
 pub type Pad = revision.Pad
@@ -9,3 +10,6 @@ pub type Tolerance = revision.Tolerance
 pub type Revision = revision.Revision
 pub type Changes = revision.Changes
 pub type DuplicatePad = revision.DuplicatePad
+
+pub type Fixture = fixture.Fixture
+pub type ProbeError = fixture.ProbeError
