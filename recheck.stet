@@ -13,3 +13,4 @@ pub type DuplicatePad = revision.DuplicatePad
 
 pub type Fixture = fixture.Fixture
 pub type ProbeError = fixture.ProbeError
+pub type AffectedProbe = fixture.AffectedProbe
