@@ -3,6 +3,7 @@
 pub module
 
 import ./fixture
+import ./retry
 import ./revision
 
 pub type Pad = revision.Pad
@@ -14,3 +15,7 @@ pub type DuplicatePad = revision.DuplicatePad
 pub type Fixture = fixture.Fixture
 pub type ProbeError = fixture.ProbeError
 pub type AffectedProbe = fixture.AffectedProbe
+
+pub type Retry = retry.Retry
+pub type Delay = retry.Delay
+pub type Count = retry.Count

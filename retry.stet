@@ -1,0 +1,47 @@
+// How often a failed recheck is tried again, and how long it waits first.
+
+pub type Delay = Duration where it > 0s
+pub type Count = Int where it >= 1
+
+// max_attempts includes the first attempt. max_delay caps every delay, even the first.
+pub data Retry { first_delay: Delay = 1s, max_delay: Delay = 30s, max_attempts: Count = 5 }
+
+// Returns how long a probe waits for its next attempt, once it has failed this many times.
+pub fn Retry.delay_after(self, failures: Count) -> Duration {
+  claim result.micros() == min(doubled(@first_delay.micros(), failures - 1), @max_delay.micros())
+  claim 0s < result <= @max_delay
+
+  var delay: Duration = @first_delay
+  for doublings in 0..failures - 1 {
+    invariant delay.micros() == min(doubled(@first_delay.micros(), doublings), 1 << 60)
+
+    if delay >= @max_delay {
+      proof doubling_never_shrinks(@first_delay.micros(), doublings, failures - 1)
+      return @max_delay
+    }
+
+    delay = delay * 2
+  }
+
+  min(delay, @max_delay)
+}
+
+spec fn doubled(start: Int, times: Int) -> Int {
+  claim if start > 0 { result > 0 }
+
+  if times <= 0 { start } else { 2 * doubled(start, times - 1) }
+}
+
+proof fn doubling_never_shrinks(start: Int, fewer: Int, more: Int) {
+  require start > 0, 0 <= fewer <= more
+  claim doubled(start, fewer) <= doubled(start, more)
+
+  if fewer < more { doubling_never_shrinks(start, fewer, more - 1) }
+}
+
+pub proof fn each_delay_doubles_up_to_the_cap(retry: Retry, failures: Count) {
+  require failures < Int.max_value()
+  claim retry.delay_after(1) == min(retry.first_delay, retry.max_delay)
+  claim retry.delay_after(failures + 1).micros()
+    == min(2 * retry.delay_after(failures).micros(), retry.max_delay.micros())
+}
