@@ -3,6 +3,7 @@
 pub module
 
 import ./fixture
+import ./outcome
 import ./retry
 import ./revision
 
@@ -19,3 +20,7 @@ pub type AffectedProbe = fixture.AffectedProbe
 pub type Retry = retry.Retry
 pub type Delay = retry.Delay
 pub type Count = retry.Count
+
+pub type Fault = outcome.Fault
+pub type Outcome = outcome.Outcome
+pub type Recheck = outcome.Recheck

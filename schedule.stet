@@ -1,0 +1,119 @@
+// Decides which probe is tried next and when, and keeps each one's outcome. It's given the time,
+// and runs nothing itself.
+
+import ./outcome { Fault, Recheck }
+import ./retry { Retry }
+
+// The next attempt for the recheck at this position.
+pub data Turn { position: Size, due: MonotonicTime }
+
+pub type Schedule {
+  pub readonly retry: Retry,
+  pub readonly rechecks: List<Recheck>,
+  turns: Heap<Turn>,
+}
+  // A pending probe has exactly one turn coming, and a probe that has passed or failed has none.
+  claim every turn in @turns.items() { turn.position < @rechecks.size }
+  claim every position, recheck in @rechecks {
+    @turns.items().count(turn => turn.position == position) == Int(recheck.outcome == :pending)
+  }
+  claim every recheck in @rechecks { is_within_limit(recheck, @retry) }
+  claim is_heap(@turns.items(), comes_first)
+
+// Returns a schedule in which every probe is pending, and due now.
+pub fn Schedule.new(probes: [Text], retry: Retry, now: MonotonicTime) -> Schedule {
+  claim result.retry == retry and result.rechecks.size == probes.size
+  claim every position, probe in probes { result.rechecks[position] == untried(probe) }
+
+  var turns = Heap<Turn>()
+  for position in 0..probes.size {
+    invariant is_heap(turns.items(), comes_first)
+    invariant every turn in turns.items() { turn.position < position }
+    invariant every done in 0..position { turns.items().count(turn => turn.position == done) == 1 }
+
+    turns.push(Turn { position, due: now }, comes_first)
+  }
+
+  Schedule { retry, rechecks: probes.map(untried), turns }
+}
+
+fn untried(probe: Str) -> Recheck {
+  Recheck { probe, outcome: :pending, attempts: 0, last_fault: none }
+}
+
+// Returns the turn that's due first, which may be in the future.
+pub fn Schedule.next(self) -> Turn? {
+  claim (result is none) == @rechecks.all(recheck => recheck.outcome != :pending)
+  claim if result is some(turn) {
+    turn.position < @rechecks.size and @rechecks[turn.position].outcome == :pending
+  }
+
+  claim if result is some(first) {
+    every turn in @turns.items() { first.due <= turn.due }
+  }
+
+  first = try @turns.peek()
+  prove @turns.items().count(turn => turn.position == first.position) > 0
+  prove @rechecks[first.position].outcome == :pending
+  first
+}
+
+// Records an attempt for the turn that `next` returns. It ended at `now`, with a fault if it
+// failed.
+pub fn Schedule.record(edit self, fault: Fault?, now: MonotonicTime) {
+  proved require @next() is not none
+
+  spec position = (old @turns).items()[0].position
+  spec before = (old @rechecks)[position]
+
+  claim @retry == old @retry and @rechecks.size == old @rechecks.size
+  claim every other in 0..@rechecks.size {
+    other == position or @rechecks[other] == (old @rechecks)[other]
+  }
+
+  claim @rechecks[position].probe == before.probe
+  claim @rechecks[position].attempts == before.attempts + 1
+  claim (@rechecks[position].outcome == :passed) == (fault is none)
+  claim @rechecks[position].last_fault == if fault is none { before.last_fault } else { fault }
+
+  // A retry is due after its delay, and every other probe keeps its turn.
+  claim every turn in @turns.items() {
+    if turn.position == position {
+      turn.due == now + @retry.delay_after(before.attempts + 1)
+    } else {
+      (old @turns).items().has(turn)
+    }
+  }
+
+  turn = @turns.pop(comes_first) else panic("an attempt was recorded with no turn to take")
+  prove (old @turns).items().count(other => other.position == position) == 1
+  prove @turns.items().count(other => other.position == position) == 0
+  prove every other in @turns.items() { other.position != position }
+  edit recheck = @rechecks[turn.position]
+  recheck.attempts += 1
+  if fault is none {
+    recheck.outcome = :passed
+    return
+  }
+
+  recheck.last_fault = fault
+  if recheck.attempts == @retry.max_attempts {
+    recheck.outcome = :failed
+    return
+  }
+
+  @turns.push(Turn { ..turn, due: now + @retry.delay_after(recheck.attempts) }, comes_first)
+}
+
+fn comes_first(a: Turn, b: Turn) -> Bool {
+  a.due < b.due or (a.due == b.due and a.position < b.position)
+}
+
+// A probe is only given up on once it has had every attempt, and it never gets more.
+spec fn is_within_limit(recheck: Recheck, retry: Retry) -> Bool {
+  match recheck.outcome {
+    :pending => 0 <= recheck.attempts < retry.max_attempts
+    :passed => 1 <= recheck.attempts <= retry.max_attempts
+    :failed => recheck.attempts == retry.max_attempts and recheck.last_fault is not none
+  }
+}

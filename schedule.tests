@@ -1,0 +1,33 @@
+const four_tries = Retry { first_delay: 1s, max_delay: 3s, max_attempts: 4 }
+
+test "a probe that keeps failing waits longer each time, and then fails" {
+  var now = Clock.monotonic(), delays = List<Duration>()
+  var schedule = Schedule(["P1"], four_tries, now)
+  while schedule.next() is some(turn) {
+    delays.push(turn.due - now)
+    now = turn.due + 70ms  // The delay counts from the end of an attempt.
+    schedule.record(:busy, now)
+  }
+
+  expect delays == [0s, 1s, 2s, 3s]
+  expect schedule.rechecks
+    == [Recheck { probe: "P1", outcome: :failed, attempts: 4, last_fault: :busy }]
+}
+
+test "other probes go ahead of a retry, and ties go in the order queued" {
+  now = Clock.monotonic()
+  var schedule = Schedule(["P1", "P2", "P3"], four_tries, now), order = List<Int>()
+  faults: List<Fault?> = [:busy, none, :poor_contact(900), none, none]
+  for fault in faults {
+    turn = schedule.next() else panic("the schedule ended early")
+    order.push(turn.position)
+    schedule.record(fault, now)
+  }
+
+  expect order == [0, 1, 2, 0, 2]
+  expect schedule.next() is none and schedule.rechecks.all(recheck => recheck.outcome == :passed)
+}
+
+test "a schedule with no probes has nothing to do" {
+  expect Schedule([], four_tries, Clock.monotonic()).next() is none
+}
