@@ -2,10 +2,14 @@
 
 pub module
 
+import runs
+import tasks
+
 import ./fixture
 import ./outcome
 import ./retry
 import ./revision
+import ./schedule { Schedule }
 
 pub type Pad = revision.Pad
 pub type Tolerance = revision.Tolerance
@@ -24,3 +28,83 @@ pub type Count = retry.Count
 pub type Fault = outcome.Fault
 pub type Outcome = outcome.Outcome
 pub type Recheck = outcome.Recheck
+
+// Rechecks one probe, and returns if it passed. It may use its writer's ports, and wait.
+pub type Handler = later fn() fails Fault
+
+// A stored handler for each affected probe. It can only be used inside `session`.
+pub type Queue { schedule: Schedule, handlers: List<Handler> }
+  claim @handlers.size == @schedule.rechecks.size
+
+// Runs `work`, which may make and run queues. Their handlers last until it returns, and use the
+// providers that surround this call.
+pub fn session<R: Owned, E>(work: scope fn() -> R fails E) -> R fails E { runs.keeping(work) }
+
+// Queues a handler for each probe with a pad that `revised` moves or removes. `handler_for` is
+// called once for each such probe, and no handler is called until `run`.
+pub fn Queue.new(
+  fixture: Fixture,
+  revised: Revision,
+  tolerance: Tolerance,
+  handler_for: fn(AffectedProbe) -> Handler,
+  retry: Retry = Retry {},
+) -> Queue uses Clock {
+  claim every name: Text {
+    result.report().any(recheck => recheck.probe == name)
+      == fixture.is_affected(name, revised, tolerance)
+  }
+
+  claim every j in 0..result.report().size {
+    every i in 0..j { result.report()[i].probe != result.report()[j].probe }
+  }
+
+  claim every recheck in result.report() { recheck.outcome == :pending and recheck.attempts == 0 }
+
+  probes = fixture.affected_by(revised, tolerance)
+  handlers = probes.map(probe => handler_for(probe))
+  Queue { schedule: Schedule(probes.map(probe => probe.name), retry, Clock.monotonic()), handlers }
+}
+
+// Returns how each queued probe stands, in the order that they were added to the fixture.
+pub fn Queue.report(self) -> [Recheck] { @schedule.rechecks }
+
+// Whether every probe has passed or failed.
+pub fn Queue.is_done(self) -> Bool {
+  claim result == @report().all(recheck => recheck.outcome != :pending)
+
+  @schedule.next() is none
+}
+
+// Calls the handlers one at a time, and sleeps when none is due. It returns once no probe is
+// pending or its task is canceled, and a later call carries on from there.
+pub fn Queue.run(edit self) uses Clock, tasks {
+  // No probe joins or leaves the report, and one that has passed or failed stays as it was.
+  claim follows_from(old @schedule.rechecks, @schedule.rechecks)
+
+  while @schedule.next() is some(turn) and tasks.yield_now() {
+    invariant follows_from(old @schedule.rechecks, @schedule.rechecks)
+
+    now = Clock.monotonic()
+    if now < turn.due {
+      _ = tasks.sleep(turn.due - now)
+      continue
+    }
+
+    fault = attempt(@handlers[turn.position])
+
+    // A cancel breaks the handler's waits, so this fault may say nothing about the probe.
+    if fault is not none and tasks.is_canceled() { return }
+    @schedule.record(fault, Clock.monotonic())
+  }
+}
+
+fn attempt(handler: Handler) -> Fault? {
+  handler() catch fault { return fault }
+  none
+}
+
+spec fn follows_from(before: [Recheck], after: [Recheck]) -> Bool {
+  after.size == before.size and every position, was in before {
+    after[position].probe == was.probe and (was.outcome == :pending or after[position] == was)
+  }
+}
