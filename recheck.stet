@@ -76,21 +76,25 @@ pub fn Queue.is_done(self) -> Bool {
 }
 
 // Calls the handlers one at a time, and sleeps when none is due. It returns once no probe is
-// pending or its task is canceled, and a later call carries on from there.
-pub fn Queue.run(edit self) uses Clock, tasks {
+// pending, the time limit has passed or its task is canceled, and a later call carries on from
+// there. The time limit doesn't interrupt a handler, which may be in the middle of moving the
+// fixture.
+pub fn Queue.run(edit self, time_limit: Duration = forever) uses Clock, tasks {
   // No probe joins or leaves the report, and one that has passed or failed stays as it was.
   claim follows_from(old @schedule.rechecks, @schedule.rechecks)
 
+  deadline = Clock.monotonic() + time_limit
   while @schedule.next() is some(turn) and tasks.yield_now() {
     invariant follows_from(old @schedule.rechecks, @schedule.rechecks)
 
     now = Clock.monotonic()
+    if now >= deadline { return }
     if now < turn.due {
-      _ = tasks.sleep(turn.due - now)
+      _ = tasks.sleep(min(turn.due, deadline) - now)  // However it ends, the loop looks again.
       continue
     }
 
-    fault = attempt(@handlers[turn.position])
+    fault = @attempt(turn.position)
 
     // A cancel breaks the handler's waits, so this fault may say nothing about the probe.
     if fault is not none and tasks.is_canceled() { return }
@@ -98,8 +102,11 @@ pub fn Queue.run(edit self) uses Clock, tasks {
   }
 }
 
-fn attempt(handler: Handler) -> Fault? {
-  handler() catch fault { return fault }
+// This is the only call of a handler, so a probe that has passed or failed is never run again.
+fn Queue.attempt(self, position: Size) -> Fault? {
+  proved require position < @handlers.size and @report()[position].outcome == :pending
+
+  @handlers[position]() catch fault { return fault }
   none
 }
 

@@ -119,3 +119,77 @@ test "a cancel ends the wait for a retry" {
     expect standings(queue) == "left pending 1, right passed 1, gone passed 1"
   })
 }
+
+test "a time limit leaves probes pending, and lets the handler in hand finish" {
+  Meter.will_read("right", [:poor, :poor, :poor])
+  session(() => {
+    var queue = sample_queue()
+    queue.run(each(0s, -1s))
+    expect measured() == ""
+    queue.run(150ms)
+    expect standings(queue) == "left passed 1, right pending 1, gone pending 0"
+    queue.run()
+    expect standings(queue) == "left passed 1, right failed 3, gone passed 1"
+  })
+}
+
+test "short runs wait out their time, and don't bring a retry forward" {
+  Meter.will_read("left", [:busy])
+  session(() => {
+    var queue = sample_queue(Retry { first_delay: 10s }), run_count = 0
+    while not queue.is_done() {
+      queue.run(1s)
+      run_count += 1
+    }
+
+    expect run_count == 11 and measured() == "left right gone left"
+  })
+}
+
+type Script = List<Reading> where it.size <= 4
+type Slice = Int where 0 <= it <= 2000
+
+// What the spec says becomes of a probe with these readings and three attempts.
+fn expected_recheck(probe: Str, readings: [Reading]) -> Recheck {
+  var last_fault: Fault? = none
+  for attempts in 1..=3 {
+    match readings.get(attempts - 1) else :good {
+      :good => return Recheck { probe, outcome: :passed, attempts, last_fault }
+      :poor => last_fault = :poor_contact(900)
+      :busy => last_fault = :busy
+    }
+  }
+
+  Recheck { probe, outcome: :failed, attempts: 3, last_fault }
+}
+
+test "however a run is sliced, each probe ends as its readings say" (
+  scripts: [Script; 3],
+  slices: List<Slice>,
+) {
+  names = ["left", "right", "gone"]
+  for at, name in names { Meter.will_read(name, scripts[at]) }
+  report = session(() => {
+    var queue = sample_queue()
+    for slice in slices { queue.run(slice * 1ms) }
+    queue.run()
+    copy queue.report()
+  })
+
+  expect report == List.filled_by(3, at => expected_recheck(names[at], scripts[at]))
+  expect report.all(line => Meter.log.count(call => call.probe == line.probe) == line.attempts)
+  expect Meter.log.all(call => call.probe != "still")
+}
+
+test "with a meter that loses calls and replies, every probe settles and no bad one passes" {
+  Meter.will_read("right", [:poor, :poor, :poor])
+  report = simulate(() => session(() => {
+    var queue = sample_queue()
+    queue.run()
+    copy queue.report()
+  }))
+
+  expect report.size == 3 and report.all(line => line.outcome != :pending and line.attempts <= 3)
+  expect report[1].outcome == :failed
+  expect report.all(line => Meter.log.count(call => call.probe == line.probe) <= line.attempts)
+}
