@@ -1,0 +1,5 @@
+#!/bin/sh
+# Runs the large fixture optimized, since an unoptimized build checks all of an IdMap at every add.
+set -e
+stet build bench/large.stet -o tmp/large
+tmp/large
