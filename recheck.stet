@@ -2,6 +2,8 @@
 
 pub module
 
+must only panic explicitly
+
 import runs
 import tasks
 
@@ -82,6 +84,13 @@ pub fn Queue.is_done(self) -> Bool {
 pub fn Queue.run(edit self, time_limit: Duration = forever) uses Clock, tasks {
   // No probe joins or leaves the report, and one that has passed or failed stays as it was.
   claim follows_from(old @schedule.rechecks, @schedule.rechecks)
+
+  // What's recorded is what the last attempt gave, and it's recorded for the probe that was tried.
+  claim before Schedule.record(standing, fault, _) {
+    last Queue.attempt(_, position) returned answer
+      and answer == fault
+      and standing.next()?.position == position
+  }
 
   deadline = Clock.monotonic() + time_limit
   while @schedule.next() is some(turn) and tasks.yield_now() {
