@@ -13,3 +13,15 @@
 5. The retry delay doubles with each failure, and never exceeds the cap.
 6. Each queued probe is reported as exactly one of passed, failed and pending, and as passed only if its handler succeeded.
 7. A probe that has passed or failed is never run again, and a pending one is never forgotten.
+
+## Other rules
+- Pads and probes are matched by their exact names, including case. A renamed pad counts as removed and added, so its probes are queued.
+- A pad that's only added queues nothing.
+- A fixture is always compared from the revision that it was built for, so small shifts over several revisions add up.
+- A probe may have several pads or none, and probes may share a pad. A pad that's named twice for one probe counts once.
+- Probes are reported, and first tried, in the order they were added. Retries go in the order they fall due, and ties in the order added.
+- A delay counts from the end of the failed attempt. A retry may start later than that, if another handler is running.
+- If `max_delay` is less than `first_delay`, every delay is `max_delay`.
+- A time limit never interrupts a handler. If probes are still pending, `run` waits out the whole limit, and a limit of zero or less runs nothing.
+- If the caller's task is canceled or past its deadline when a handler fails, that attempt isn't counted, and the probe stays pending.
+- A handler that panics isn't retried. The panic reaches the caller.

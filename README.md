@@ -1,3 +1,68 @@
 # recheck
+A Stet package for bed-of-nails test fixtures. It compares two board revisions' pads, queues a stored handler for each probe whose pad moved or was removed, and runs those handlers against the fixture. One that fails is retried after a delay that doubles up to a cap. Each queued probe is reported as passed, failed or pending.
 
-A Stet package that queues a recheck for each test-fixture probe whose pads moved in a board revision. SPEC.md describes it.
+## Using it
+Add it with `stet add DIR fixtures/recheck`, where DIR is this folder. Then put `may use Clock, tasks` below its entry in your package.stet, so that it can wait between attempts.
+
+```stet
+import fixtures/recheck { AffectedProbe, Fault, Fixture, Pad, Queue, Revision }
+
+// Drive your fixture here. A handler may use your ports and wait. It passes by returning.
+fn check_contact(probe: AffectedProbe) fails Fault {
+  milliohms = 18
+  if milliohms > 50 { fail :poor_contact(milliohms) }
+  Console.print("measured {probe.name}")
+}
+
+fn main() {
+  revision_a = Revision([Pad { name: "VCC", x: 0, y: 0 }, Pad { name: "GND", x: 2540, y: 0 }])
+  revision_b = Revision([Pad { name: "VCC", x: 20, y: 0 }, Pad { name: "GND", x: 2540, y: 200 }])
+
+  var fixture = Fixture(revision_a)
+  fixture.add_probe("P1", ["VCC"])
+  fixture.add_probe("P2", ["GND"])
+
+  recheck.session(() => {
+    var queue = Queue(fixture, revision_b, tolerance: 50, probe => () => check_contact(probe))
+    queue.run()
+    for line in queue.report() { Console.print("{line}") }  // P2: passed after 1 attempt
+  })
+}
+```
+
+| Call | What it does |
+|-|-|
+| `Revision(pads)` | Takes one revision's pads, in whole micrometers. It fails if a name is listed twice. |
+| `a.compare(b, tolerance)` | Returns the names of the pads that were `moved`, `removed` and `added`. |
+| `fixture.add_probe(name, pads)` | Adds a probe. It fails if the name is taken, or a pad isn't on the board. |
+| `fixture.affected_by(revised, tolerance)` | Lists the probes that would be queued, and the pads that are the reason. |
+| `session(work)` | Runs `work`, and returns its result. Queues and their handlers only live inside it. |
+| `Queue(fixture, revised, tolerance, handler_for, retry)` | Stores the handler that `handler_for` returns for each affected probe. |
+| `queue.run(time_limit)` | Calls handlers, one at a time, until none is pending or the optional limit has passed. Call it again to carry on. |
+| `queue.report()` | Gives each queued probe's `outcome`, `attempts` and `last_fault`. |
+| `queue.is_done()` | Says whether every probe has passed or failed. |
+
+- A handler fails with `:poor_contact(milliohms)`, `:busy` or `:other(reason)`.
+- `retry` is optional, and defaults to `Retry { first_delay: 1s, max_delay: 30s, max_attempts: 5 }`.
+- A tolerance can't be negative, a delay must be more than zero, and there's at least one attempt. Breaking one of those panics, so check settings from outside with `Tolerance.of`, `Delay.of` and `Count.of`.
+- If handlers use a port of yours, put its `with` around `session`, and make the provider a `shared type` if they change it.
+
+demo/main.stet does that with a pretend bench, and shows all three outcomes:
+
+    stet build demo/main.stet -o tmp/demo && tmp/demo
+
+## What's proved
+- A pad counts as moved exactly when it's in both revisions and its x or y differs by more than the tolerance. Comparing in the other direction finds the same moved pads, and swaps the removed and the added.
+- A probe is queued, once, exactly when one of its pads moved or was removed.
+- Every pad that a probe is linked to is on the board, and a refused probe leaves the fixture as it was.
+- The retry delay starts at `first_delay`, doubles with each failure and never exceeds `max_delay`. Each retry is scheduled that long after its failure.
+- No probe joins or leaves the report, and each has one outcome. It's passed only if its last attempt gave no fault, and failed only after `max_attempts` attempts.
+- A pending probe always has exactly one attempt scheduled. One that has passed or failed is never attempted again, and its line of the report never changes.
+
+The proofs about queues are checked with the handlers in this project.
+
+## What's only tested
+- That `run` waits until a retry is due, keeps going until every probe has settled, and stops at its time limit or a cancel.
+- That an attempt calls that probe's own handler and passes on its fault, also with a meter that loses calls and replies.
+- The order of probes, the pads that an `AffectedProbe` lists, and the wording of reports and errors.
+- A fixture of 300,000 probes (bench/large.stet), which takes about a second. An unoptimized build is far slower on very large boards: about 1 s for 15,000 probes, and four times that for twice as many.
