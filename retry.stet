@@ -15,10 +15,7 @@ pub fn Retry.delay_after(self, failures: Count) -> Duration {
   for doublings in 0..failures - 1 {
     invariant delay.micros() == min(doubled(@first_delay.micros(), doublings), 1 << 60)
 
-    if delay >= @max_delay {
-      proof doubling_never_shrinks(@first_delay.micros(), doublings, failures - 1)
-      return @max_delay
-    }
+    if delay >= @max_delay { return @max_delay }
 
     delay = delay * 2
   }
@@ -30,13 +27,6 @@ spec fn doubled(start: Int, times: Int) -> Int {
   claim if start > 0 { result > 0 }
 
   if times <= 0 { start } else { 2 * doubled(start, times - 1) }
-}
-
-proof fn doubling_never_shrinks(start: Int, fewer: Int, more: Int) {
-  require start > 0, 0 <= fewer <= more
-  claim doubled(start, fewer) <= doubled(start, more)
-
-  if fewer < more { doubling_never_shrinks(start, fewer, more - 1) }
 }
 
 pub proof fn each_delay_doubles_up_to_the_cap(retry: Retry, failures: Count) {

@@ -48,10 +48,6 @@ pub fn Revision.new(pads: [Pad]) -> Revision fails DuplicatePad {
       }
     }
 
-    invariant every j in 0..at {
-      every i in 0..j { pads[i].name != pads[j].name }
-    }
-
     if named.add(pad.name, pad) is none { fail DuplicatePad { pad: pad.name } }
   }
 

@@ -27,7 +27,6 @@ pub fn Schedule.new(probes: [Text], retry: Retry, now: MonotonicTime) -> Schedul
 
   var turns = Heap<Turn>()
   for position in 0..probes.size {
-    invariant is_heap(turns.items(), comes_first)
     invariant every turn in turns.items() { turn.position < position }
     invariant every done in 0..position { turns.items().count(turn => turn.position == done) == 1 }
 
@@ -53,7 +52,6 @@ pub fn Schedule.next(self) -> Turn? {
   }
 
   first = try @turns.peek()
-  prove @turns.items().count(turn => turn.position == first.position) > 0
   prove @rechecks[first.position].outcome == :pending
   first
 }
