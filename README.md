@@ -55,14 +55,14 @@ demo/main.stet does that with a pretend bench, and shows all three outcomes:
 - A pad counts as moved exactly when it's in both revisions and its x or y differs by more than the tolerance. Comparing in the other direction finds the same moved pads, and swaps the removed and the added.
 - A probe is queued, once, exactly when one of its pads moved or was removed.
 - Every pad that a probe is linked to is on the board, and a refused probe leaves the fixture as it was.
-- The retry delay starts at `first_delay`, doubles with each failure and never exceeds `max_delay`. Each retry is scheduled that long after its failure.
+- The retry delay starts at `first_delay`, doubles with each failure and never exceeds `max_delay`. Each retry is scheduled with that delay.
 - No probe joins or leaves the report, and each has one outcome. It's passed only if its last attempt gave no fault, and failed only after `max_attempts` attempts.
 - A pending probe always has exactly one attempt scheduled. One that has passed or failed is never attempted again, and its line of the report never changes.
 
 The proofs about queues are checked with the handlers in this project.
 
 ## What's only tested
-- That `run` waits until a retry is due, keeps going until every probe has settled, and stops at its time limit or a cancel.
+- That `run` counts a delay from the end of the failed attempt, waits until the retry is due, keeps going until every probe has settled, and stops at its time limit or a cancel.
 - That an attempt calls that probe's own handler and passes on its fault, also with a meter that loses calls and replies.
 - The order of probes, the pads that an `AffectedProbe` lists, and the wording of reports and errors.
 - A fixture of 300,000 probes (bench/large.stet), which takes about a second. An unoptimized build is far slower on very large boards: about 1 s for 15,000 probes, and four times that for twice as many.

@@ -92,6 +92,11 @@ pub fn Queue.run(edit self, time_limit: Duration = forever) uses Clock, tasks {
       and standing.next()?.position == position
   }
 
+  // No attempt is counted twice, so a probe isn't given up on early.
+  claim before Schedule.record(_, _, _) {
+    Queue.attempt.calls.size == Schedule.record.calls.size + 1
+  }
+
   deadline = Clock.monotonic() + time_limit
   while @schedule.next() is some(turn) and tasks.yield_now() {
     invariant follows_from(old @schedule.rechecks, @schedule.rechecks)
