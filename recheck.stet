@@ -60,7 +60,11 @@ pub fn Queue.new(
     every i in 0..j { result.report()[i].probe != result.report()[j].probe }
   }
 
-  claim every recheck in result.report() { recheck.outcome == :pending and recheck.attempts == 0 }
+  claim every recheck in result.report() {
+    recheck.outcome == :pending and recheck.attempts == 0 and recheck.last_fault is none
+  }
+
+  claim result.schedule.retry == retry
 
   probes = fixture.affected_by(revised, tolerance)
   handlers = probes.map(probe => handler_for(probe))
@@ -84,6 +88,7 @@ pub fn Queue.is_done(self) -> Bool {
 pub fn Queue.run(edit self, time_limit: Duration = forever) uses Clock, tasks {
   // No probe joins or leaves the report, and one that has passed or failed stays as it was.
   claim follows_from(old @schedule.rechecks, @schedule.rechecks)
+  claim @schedule.retry == old @schedule.retry
 
   // What's recorded is what the last attempt gave, and it's recorded for the probe that was tried.
   claim before Schedule.record(standing, fault, _) {

@@ -39,7 +39,7 @@ fn check_contact(probe: Str) fails Fault {
 }
 
 // Of the four probes, "still" stays put, "gone" loses its pad, and the others' pads move.
-fn sample_queue(retry: Retry = three_tries) -> Queue {
+fn sample_change() -> (Fixture, Revision) {
   names: List<Text> = ["left", "still", "right", "gone"]
   var fixture = Fixture(Revision(names.map(name => Pad { name, x: 0, y: 0 })))
   for name in names { fixture.add_probe(name, [name]) }
@@ -49,6 +49,11 @@ fn sample_queue(retry: Retry = three_tries) -> Queue {
     Pad { name: "right", x: 51, y: 0 },
   ])
 
+  (fixture, revised)
+}
+
+fn sample_queue(retry: Retry = three_tries) -> Queue {
+  (fixture, revised) = sample_change()
   Queue(fixture, revised, 50, probe => () => check_contact(probe.name), retry)
 }
 
@@ -57,6 +62,14 @@ fn standings(queue: Queue) -> Text {
 }
 
 fn measured() -> Text { Meter.log.map(call => call.probe).join(" ") }
+
+// How long a probe waited between the end of each attempt and the start of the next.
+fn waits_of(probe: Str) -> List<Duration> {
+  times = Meter.log.filter(call => call.probe == probe).map(call => call.at)
+
+  // A sleep may last a millisecond longer than it was asked to.
+  List.filled_by(times.size - 1, i => (times[i + 1] - times[i] - settling_time).round_down(10ms))
+}
 
 test "queueing runs nothing" {
   session(() => {
@@ -92,11 +105,19 @@ test "the waits between attempts double up to the cap" {
     queue.run()
   })
 
-  times = Meter.log.filter(call => call.probe == "left").map(call => call.at)
-  waits = List.filled_by(times.size - 1, i => times[i + 1] - times[i] - settling_time)
+  expect waits_of("left") == [1s, 2s, 4s, 5s, 5s]
+}
 
-  // A sleep may last a millisecond longer than it was asked to.
-  expect waits.map(wait => wait.round_down(10ms)) == [1s, 2s, 4s, 5s, 5s]
+test "a queue that's given no retry settings makes five attempts" {
+  Meter.will_read("left", List.filled(9, Reading.poor))
+  (fixture, revised) = sample_change()
+  session(() => {
+    var queue = Queue(fixture, revised, 50, probe => () => check_contact(probe.name))
+    queue.run()
+    expect standings(queue) == "left failed 5, right passed 1, gone passed 1"
+  })
+
+  expect waits_of("left") == [1s, 2s, 4s, 8s]
 }
 
 test "an interrupted handler costs its probe no attempt" {

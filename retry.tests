@@ -1,3 +1,7 @@
+test "the defaults are the ones that the README gives" {
+  expect Retry {} == Retry { first_delay: 1s, max_delay: 30s, max_attempts: 5 }
+}
+
 test "the delay doubles until it reaches the cap" {
   delays = [1, 2, 3, 4, 5, 6, 7].map(failures => Retry {}.delay_after(failures))
   expect delays == [1s, 2s, 4s, 8s, 16s, 30s, 30s]
