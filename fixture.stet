@@ -58,6 +58,10 @@ pub fn Fixture.add_probe(edit self, probe: Str, pads: [Text]) fails ProbeError {
   claim if fails { identical(self, old self) }
   claim identical(@board, old @board)
   claim if succeeds { @has_probe(probe) }
+  claim every other: Text {
+    other == probe or @has_probe(other) == (old self).has_probe(other)
+  }
+
   claim if succeeds {
     every pad: Text { @lands_on(probe, pad) == pads.has(pad) }
   }
@@ -83,6 +87,8 @@ pub fn Fixture.affected_by(self, revised: Revision, tolerance: Tolerance) -> Lis
     every i in 0..j { result[i].name != result[j].name }
   }
 
+  claim every probe in result { @lists_its_changed_pads(probe, revised, tolerance) }
+
   changes = @board.compare(revised, tolerance)
   var affected = List<AffectedProbe>()
   ids = @probes.by_id.ids()
@@ -92,6 +98,7 @@ pub fn Fixture.affected_by(self, revised: Revision, tolerance: Tolerance) -> Lis
     }
 
     invariant every probe in affected { @is_affected(probe.name, revised, tolerance) }
+    invariant every probe in affected { @lists_its_changed_pads(probe, revised, tolerance) }
     invariant every done in ids[..at] {
       if @is_affected(@probes.at(done).name, revised, tolerance) {
         affected.any(probe => probe.name == @probes.at(done).name)
@@ -127,5 +134,20 @@ fn Fixture.pads_among(self, probe: Id<Probe>, names: Set<Text>) -> List<Text> {
 pub spec fn Fixture.is_affected(self, probe: Str, revised: Revision, tolerance: Int) -> Bool {
   any pad: Text {
     @lands_on(probe, pad) and (not revised.has(pad) or was_moved(pad, @board, revised, tolerance))
+  }
+}
+
+// Of the pads that the probe lands on, it lists just those that moved, and just those that are
+// gone.
+pub spec fn Fixture.lists_its_changed_pads(
+  self,
+  probe: AffectedProbe,
+  revised: Revision,
+  tolerance: Int,
+) -> Bool {
+  every pad: Text {
+    probe.moved.has(pad)
+        == (@lands_on(probe.name, pad) and was_moved(pad, @board, revised, tolerance))
+      and probe.removed.has(pad) == (@lands_on(probe.name, pad) and not revised.has(pad))
   }
 }
