@@ -8,6 +8,7 @@ import runs
 import tasks
 
 import ./fixture
+import ./handler { StoredHandler }
 import ./outcome
 import ./retry
 import ./revision
@@ -32,11 +33,14 @@ pub type Outcome = outcome.Outcome
 pub type Recheck = outcome.Recheck
 
 // Rechecks one probe, and returns if it passed. It may use its writer's ports, and wait.
-pub type Handler = later fn() fails Fault
+pub type Handler = handler.Handler
 
 // A stored handler for each affected probe. It can only be used inside `session`.
-pub type Queue { schedule: Schedule, handlers: List<Handler> }
+pub type Queue { schedule: Schedule, handlers: List<StoredHandler> }
   claim @handlers.size == @schedule.rechecks.size
+  claim every position, stored in @handlers {
+    stored.made_for.name == @schedule.rechecks[position].probe
+  }
 
 // Runs `work`, which may make and run queues. Their handlers last until it returns, and use the
 // providers that surround this call.
@@ -66,8 +70,20 @@ pub fn Queue.new(
 
   claim result.schedule.retry == retry
 
+  // Each handler is made once, for a probe whose pads are listed truly, and none is called yet.
+  claim before StoredHandler.new(probe, _) {
+    fixture.lists_its_changed_pads(probe, revised, tolerance)
+  }
+
+  claim every stored in result.handlers {
+    fixture.lists_its_changed_pads(stored.made_for, revised, tolerance)
+  }
+
+  claim StoredHandler.new.calls.size == result.report().size
+  claim StoredHandler.call never called
+
   probes = fixture.affected_by(revised, tolerance)
-  handlers = probes.map(probe => handler_for(probe))
+  handlers = probes.map(probe => StoredHandler(probe, handler_for))
   Queue { schedule: Schedule(probes.map(probe => probe.name), retry, Clock.monotonic()), handlers }
 }
 
@@ -89,6 +105,8 @@ pub fn Queue.run(edit self, time_limit: Duration = forever) uses Clock, tasks {
   // No probe joins or leaves the report, and one that has passed or failed stays as it was.
   claim follows_from(old @schedule.rechecks, @schedule.rechecks)
   claim @schedule.retry == old @schedule.retry
+
+  claim never uses StoredHandler.call except [Queue.attempt]
 
   // What's recorded is what the last attempt gave, and it's recorded for the probe that was tried.
   claim before Schedule.record(standing, fault, _) {
@@ -125,7 +143,13 @@ pub fn Queue.run(edit self, time_limit: Duration = forever) uses Clock, tasks {
 fn Queue.attempt(self, position: Size) -> Fault? {
   proved require position < @handlers.size and @report()[position].outcome == :pending
 
-  @handlers[position]() catch fault { return fault }
+  // It calls this probe's own handler once, and returns what that gave.
+  claim before StoredHandler.call(_, probe) { probe == @report()[position].probe }
+  claim StoredHandler.call.calls.size == 1
+  claim (result is none) == (StoredHandler.call returned _)
+  claim every StoredHandler.call(_, _) failed fault { result == fault }
+
+  @handlers[position].call(proof_only(@report()[position].probe)) catch fault { return fault }
   none
 }
 

@@ -79,6 +79,29 @@ test "queueing runs nothing" {
   })
 }
 
+test "each handler is made once, and told which of its pads moved or were removed" {
+  var (fixture, revised) = sample_change()
+  fixture.add_probe("wide", ["right", "gone", "still", "left"])
+  Meter.will_read("wide", [:busy])
+  var told = List<AffectedProbe>()
+  session(() => {
+    var queue = Queue(fixture, revised, 50, probe => {
+      told.push(probe)
+      () => check_contact(probe.name)
+    })
+
+    queue.run()
+  })
+
+  expect told == [
+    AffectedProbe { name: "left", moved: ["left"], removed: [] },
+    AffectedProbe { name: "right", moved: ["right"], removed: [] },
+    AffectedProbe { name: "gone", moved: [], removed: ["gone"] },
+    AffectedProbe { name: "wide", moved: ["right", "left"], removed: ["gone"] },
+  ]
+  expect measured() == "left right gone wide wide"
+}
+
 test "failed handlers are retried later, and settled probes never are" {
   Meter.will_read("left", [:busy])
   Meter.will_read("gone", [:poor, :busy, :poor])
