@@ -13,6 +13,7 @@ import ./outcome
 import ./retry
 import ./revision
 import ./schedule { Schedule }
+import ./timing
 
 pub type Pad = revision.Pad
 pub type Tolerance = revision.Tolerance
@@ -70,6 +71,9 @@ pub fn Queue.new(
 
   claim result.schedule.retry == retry
 
+  // The first attempts are due at once.
+  claim before Schedule.new(_, _, due) { timing.now returned due }
+
   // Each handler is made once, for a probe whose pads are listed truly, and none is called yet.
   claim before StoredHandler.new(probe, _) {
     fixture.lists_its_changed_pads(probe, revised, tolerance)
@@ -84,7 +88,7 @@ pub fn Queue.new(
 
   probes = fixture.affected_by(revised, tolerance)
   handlers = probes.map(probe => StoredHandler(probe, handler_for))
-  Queue { schedule: Schedule(probes.map(probe => probe.name), retry, Clock.monotonic()), handlers }
+  Queue { schedule: Schedule(probes.map(probe => probe.name), retry, timing.now()), handlers }
 }
 
 // Returns how each queued probe stands, in the order that they were added to the fixture.
@@ -120,14 +124,45 @@ pub fn Queue.run(edit self, time_limit: Duration = forever) uses Clock, tasks {
     Queue.attempt.calls.size == Schedule.record.calls.size + 1
   }
 
-  deadline = Clock.monotonic() + time_limit
+  // No attempt starts before it's due.
+  claim before Queue.attempt(_, position) {
+    last Schedule.next returned some(turn)
+      and turn.position == position
+      and last timing.now returned now
+      and turn.due <= now
+      and after Schedule.record returned _ { Schedule.next called }
+  }
+
+  // No attempt starts after the time limit, by a clock that was read since the last wait.
+  claim before Queue.attempt(_, _) {
+    last timing.now returned now
+      and now < end_of(time_limit)
+      and (after timing.sleep returned _ { timing.now called })
+      and (after Queue.attempt returned _ { timing.now called })
+  }
+
+  // It only sleeps until the next attempt is due, or the time limit if that's sooner.
+  claim before timing.sleep(time) {
+    last Schedule.next returned some(turn)
+      and last timing.now returned now
+      and time == min(turn.due, end_of(time_limit)) - now
+  }
+
+  // A delay counts from the end of the attempt.
+  claim before Schedule.record(_, _, ended) {
+    last timing.now returned now
+      and now == ended
+      and after Queue.attempt returned _ { timing.now called }
+  }
+
+  deadline = timing.now() + time_limit
   while @schedule.next() is some(turn) and tasks.yield_now() {
     invariant follows_from(old @schedule.rechecks, @schedule.rechecks)
 
-    now = Clock.monotonic()
+    now = timing.now()
     if now >= deadline { return }
     if now < turn.due {
-      _ = tasks.sleep(min(turn.due, deadline) - now)  // However it ends, the loop looks again.
+      timing.sleep(min(turn.due, deadline) - now)
       continue
     }
 
@@ -135,7 +170,7 @@ pub fn Queue.run(edit self, time_limit: Duration = forever) uses Clock, tasks {
 
     // A cancel breaks the handler's waits, so this fault may say nothing about the probe.
     if fault is not none and tasks.is_canceled() { return }
-    @schedule.record(fault, Clock.monotonic())
+    @schedule.record(fault, timing.now())
   }
 }
 
@@ -157,4 +192,9 @@ spec fn follows_from(before: [Recheck], after: [Recheck]) -> Bool {
   after.size == before.size and every position, was in before {
     after[position].probe == was.probe and (was.outcome == :pending or after[position] == was)
   }
+}
+
+// A run's time limit counts from its first look at the clock.
+spec fn end_of(time_limit: Duration) -> MonotonicTime {
+  (timing.now.calls.first()?.result else MonotonicTime.distant_past()) + time_limit
 }

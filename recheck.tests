@@ -1,3 +1,5 @@
+import sim
+
 port Meter {
   measure(probe: Str) within 1m -> good | poor | busy
 }
@@ -30,6 +32,10 @@ const three_tries = Retry { first_delay: 1s, max_delay: 1500ms, max_attempts: 3 
 
 fn check_contact(probe: Str) fails Fault {
   if tasks.sleep(settling_time) is not :woke { fail :other("interrupted") }
+  read_meter(probe)
+}
+
+fn read_meter(probe: Str) fails Fault {
   match Meter.measure(probe) {
     :good => {}
     :poor => fail :poor_contact(900)
@@ -129,6 +135,21 @@ test "the waits between attempts double up to the cap" {
   })
 
   expect waits_of("left") == [1s, 2s, 4s, 5s, 5s]
+}
+
+test "a retry that's very nearly due still waits" {
+  sim.set_max_delay(0ms)
+  Meter.will_read("gone", [:busy])
+  delay = each(1us, 1ms, 4ms)
+  (fixture, revised) = sample_change()
+  session(() => {
+    retry = Retry { first_delay: delay }
+    var queue = Queue(fixture, revised, 50, probe => () => read_meter(probe.name), retry)
+    queue.run()
+  })
+
+  expect measured() == "left right gone gone"
+  expect delay <= Meter.log[3].at - Meter.log[2].at <= delay + 1ms
 }
 
 test "a queue that's given no retry settings makes five attempts" {

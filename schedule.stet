@@ -24,10 +24,11 @@ pub type Schedule {
 pub fn Schedule.new(probes: [Text], retry: Retry, now: MonotonicTime) -> Schedule {
   claim result.retry == retry and result.rechecks.size == probes.size
   claim every position, probe in probes { result.rechecks[position] == untried(probe) }
+  claim every turn in result.turns.items() { turn.due == now }
 
   var turns = Heap<Turn>()
   for position in 0..probes.size {
-    invariant every turn in turns.items() { turn.position < position }
+    invariant every turn in turns.items() { turn.position < position and turn.due == now }
     invariant every done in 0..position { turns.items().count(turn => turn.position == done) == 1 }
 
     turns.push(Turn { position, due: now }, comes_first)
@@ -47,8 +48,12 @@ pub fn Schedule.next(self) -> Turn? {
     turn.position < @rechecks.size and @rechecks[turn.position].outcome == :pending
   }
 
+  // It's a turn that was scheduled, and the earliest. A tie goes to the probe that was added first.
+  claim if result is some(first) { @turns.items().has(first) }
   claim if result is some(first) {
-    every turn in @turns.items() { first.due <= turn.due }
+    every turn in @turns.items() {
+      first.due <= turn.due and (first.due < turn.due or first.position <= turn.position)
+    }
   }
 
   first = try @turns.peek()
