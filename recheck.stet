@@ -110,7 +110,11 @@ pub fn Queue.run(edit self, time_limit: Duration = forever) uses Clock, tasks {
   claim follows_from(old @schedule.rechecks, @schedule.rechecks)
   claim @schedule.retry == old @schedule.retry
 
+  // Only `attempt` calls a handler, so the claims about its calls cover them all.
   claim never uses StoredHandler.call except [Queue.attempt]
+
+  // The report counts each attempt that was recorded, and no others.
+  claim @schedule.total_attempts() == (old @schedule).total_attempts() + Schedule.record.calls.size
 
   // What's recorded is what the last attempt gave, and it's recorded for the probe that was tried.
   claim before Schedule.record(standing, fault, _) {
@@ -155,8 +159,37 @@ pub fn Queue.run(edit self, time_limit: Duration = forever) uses Clock, tasks {
       and after Queue.attempt returned _ { timing.now called }
   }
 
+  // A fault is only counted if the task still wasn't canceled when the handler ended.
+  claim before Schedule.record(_, fault, _) {
+    fault is none
+      or (last timing.is_canceled returned false
+        and after Queue.attempt returned _ { timing.is_canceled called })
+  }
+
+  // A pass is never thrown away, and a fault only is after a cancel.
+  claim after Queue.attempt returned none { Schedule.record called }
+  claim after Queue.attempt returned some(_) {
+    Schedule.record called or timing.is_canceled returned true
+  }
+
+  // Each attempt is recorded before the next one starts.
+  claim before Queue.attempt(_, _) { Queue.attempt.calls.size == Schedule.record.calls.size }
+
+  // No attempt starts once a cancel has arrived.
+  claim before Queue.attempt(_, _) {
+    last timing.may_carry_on returned true
+      and (after timing.sleep returned _ { timing.may_carry_on called })
+      and (after Queue.attempt returned _ { timing.may_carry_on called })
+  }
+
+  // It only leaves a probe pending at the time limit, or after a cancel.
+  claim @is_done()
+    or (last timing.now returned now and now >= end_of(time_limit))
+    or timing.may_carry_on returned false
+    or timing.is_canceled returned true
+
   deadline = timing.now() + time_limit
-  while @schedule.next() is some(turn) and tasks.yield_now() {
+  while @schedule.next() is some(turn) and timing.may_carry_on() {
     invariant follows_from(old @schedule.rechecks, @schedule.rechecks)
 
     now = timing.now()
@@ -169,7 +202,7 @@ pub fn Queue.run(edit self, time_limit: Duration = forever) uses Clock, tasks {
     fault = @attempt(turn.position)
 
     // A cancel breaks the handler's waits, so this fault may say nothing about the probe.
-    if fault is not none and tasks.is_canceled() { return }
+    if fault is not none and timing.is_canceled() { return }
     @schedule.record(fault, timing.now())
   }
 }

@@ -174,12 +174,77 @@ test "an interrupted handler costs its probe no attempt" {
   })
 }
 
+type Interruption = deadline | cancel
+
+fn interrupt_after(time: Duration, how: Interruption, work: fn()) {
+  match how {
+    :deadline => _ = tasks.within(time, work)
+    :cancel => tasks.cancel_when(work, () => _ = tasks.sleep(time))
+  }
+}
+
+// Answers in the same way whether or not its wait was cut short.
+fn answer_with(fault: Fault?) fails Fault {
+  _ = tasks.sleep(settling_time)
+  if fault is some(reason) { fail reason }
+}
+
+test "no kind of fault is counted after a cancel" {
+  fault = each(Fault.busy, Fault.poor_contact(900), Fault.other("no air"))
+  (fixture, revised) = sample_change()
+  session(() => {
+    var queue =
+      Queue(fixture, revised, 50, _ => () => answer_with(fault), Retry { max_attempts: 1 })
+    interrupt_after(150ms, each(Interruption.all), () => queue.run())
+    expect standings(queue) == "left failed 1, right pending 0, gone pending 0"
+    expect queue.report()[1].last_fault is none
+  })
+}
+
+test "a pass is kept after a cancel, and no other attempt starts" {
+  (fixture, revised) = sample_change()
+  session(() => {
+    var queue = Queue(fixture, revised, 50, _ => () => answer_with(none))
+    interrupt_after(150ms, each(Interruption.all), () => queue.run())
+    expect standings(queue) == "left passed 1, right passed 1, gone pending 0"
+  })
+}
+
+fn check_hastily(probe: Str) fails Fault {
+  tasks.limit_waits(settling_time / 2, () => check_contact(probe))
+}
+
+test "a handler's own deadline isn't taken for a cancel" {
+  (fixture, revised) = sample_change()
+  session(() => {
+    var queue = Queue(fixture, revised, 50, probe => () => check_hastily(probe.name), three_tries)
+    queue.run()
+    expect standings(queue) == "left failed 3, right failed 3, gone failed 3"
+  })
+}
+
+fn jam(probe: Str) fails Fault {
+  read_meter(probe)
+  if probe == "right" { panic("the fixture jammed") }
+}
+
+test "a handler's panic reaches the caller, and isn't retried" {
+  sim.allow_panics(1)
+  (fixture, revised) = sample_change()
+  expect tasks.isolated(() => session(() => {
+    var queue = Queue(fixture, revised, 50, probe => () => jam(probe.name))
+    queue.run()
+  })) fails tasks.StopReport { reason: :panic, .. }
+
+  expect measured() == "left right"
+}
+
 test "a cancel ends the wait for a retry" {
   Meter.will_read("left", [:busy])
   session(() => {
     var queue = sample_queue()
     start = Clock.monotonic()
-    _ = tasks.within(500ms, () => queue.run())
+    interrupt_after(500ms, each(Interruption.all), () => queue.run())
     expect (Clock.monotonic() - start).round_down(10ms) == 500ms
     expect standings(queue) == "left pending 1, right passed 1, gone passed 1"
   })

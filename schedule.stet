@@ -76,6 +76,7 @@ pub fn Schedule.record(edit self, fault: Fault?, now: MonotonicTime) {
 
   claim @rechecks[position].probe == before.probe
   claim @rechecks[position].attempts == before.attempts + 1
+  claim @total_attempts() == (old self).total_attempts() + 1
   claim (@rechecks[position].outcome == :passed) == (fault is none)
   claim @rechecks[position].last_fault == if fault is none { before.last_fault } else { fault }
 
@@ -111,6 +112,8 @@ pub fn Schedule.record(edit self, fault: Fault?, now: MonotonicTime) {
 fn comes_first(a: Turn, b: Turn) -> Bool {
   a.due < b.due or (a.due == b.due and a.position < b.position)
 }
+
+pub spec fn Schedule.total_attempts(self) -> Int { @rechecks.sum(recheck => recheck.attempts) }
 
 // A probe is only given up on once it has had every attempt, and it never gets more.
 spec fn is_within_limit(recheck: Recheck, retry: Retry) -> Bool {
