@@ -250,6 +250,18 @@ test "a cancel ends the wait for a retry" {
   })
 }
 
+test "with no time limit, a run waits as long as a retry needs" {
+  Meter.will_read("left", [:busy])
+  year = 365 * 24h
+  session(() => {
+    var queue = sample_queue(Retry { first_delay: year, max_delay: year })
+    queue.run()
+    expect standings(queue) == "left passed 2, right passed 1, gone passed 1"
+  })
+
+  expect waits_of("left") == [year]
+}
+
 test "a time limit leaves probes pending, and lets the handler in hand finish" {
   Meter.will_read("right", [:poor, :poor, :poor])
   session(() => {
