@@ -13,6 +13,9 @@
 5. The retry delay doubles with each failure, and never exceeds the cap.
 6. Each queued probe is reported as exactly one of passed, failed and pending, and as passed only if its handler succeeded.
 7. A probe that has passed or failed is never run again, and a pending one is never forgotten.
+8. A retry never starts before its delay has passed.
+9. An attempt calls its own probe's handler, which was told just the pads of that probe that moved or were removed.
+10. A cancel never loses a pass, and never costs a probe an attempt.
 
 ## Other rules
 - Pads and probes are matched by their exact names, including case. A renamed pad counts as removed and added, so its probes are queued.
@@ -23,5 +26,5 @@
 - A delay counts from the end of the failed attempt. A retry may start later than that, if another handler is running.
 - If `max_delay` is less than `first_delay`, every delay is `max_delay`.
 - A time limit never interrupts a handler. If probes are still pending, `run` waits out the whole limit, and a limit of zero or less runs nothing.
-- If the caller's task is canceled or past its deadline when a handler fails, that attempt isn't counted, and the probe stays pending.
+- If the caller's task is canceled or past its deadline when a handler fails, that attempt isn't counted, and the probe stays pending. A fault after a deadline that the handler set for itself does count.
 - A handler that panics isn't retried. The panic reaches the caller.
