@@ -45,6 +45,7 @@ fn main() {
 - A handler fails with `:poor_contact(milliohms)`, `:busy` or `:other(reason)`.
 - `retry` is optional, and defaults to `Retry { first_delay: 1s, max_delay: 30s, max_attempts: 5 }`.
 - A tolerance can't be negative, a delay must be more than zero, and there's at least one attempt. Breaking one of those panics, so check settings from outside with `Tolerance.of`, `Delay.of` and `Count.of`.
+- A queue can be moved but not copied, so pass it with `edit` to a function that runs it. To keep a report, write `copy queue.report()`.
 - If handlers use a port of yours, put its `with` around `session`, and make the provider a `shared type` if they change it.
 
 demo/main.stet does that with a pretend bench, and shows all three outcomes:

@@ -36,8 +36,9 @@ pub type Recheck = outcome.Recheck
 // Rechecks one probe, and returns if it passed. It may use its writer's ports, and wait.
 pub type Handler = handler.Handler
 
-// A stored handler for each affected probe. It can only be used inside `session`.
-pub type Queue { schedule: Schedule, handlers: List<StoredHandler> }
+// A stored handler for each affected probe. It can only be used inside `session`. It's unique,
+// since a copy would run probes that the original had already settled.
+pub unique type Queue { schedule: Schedule, handlers: List<StoredHandler> }
   claim @handlers.size == @schedule.rechecks.size
   claim every position, stored in @handlers {
     stored.made_for.name == @schedule.rechecks[position].probe
