@@ -114,6 +114,14 @@ pub fn Queue.run(edit self, time_limit: Duration = forever) uses Clock, tasks {
   // Only `attempt` calls a handler, so the claims about its calls cover them all.
   claim never uses StoredHandler.call except [Queue.attempt]
 
+  // It has no other waits, so the claims about the time limit and cancels cover them all.
+  claim never uses tasks except [
+    timing.sleep,
+    timing.may_carry_on,
+    timing.is_canceled,
+    StoredHandler.call,
+  ]
+
   // The report counts each attempt that was recorded, and no others.
   claim @schedule.total_attempts() == (old @schedule).total_attempts() + Schedule.record.calls.size
 
@@ -143,6 +151,7 @@ pub fn Queue.run(edit self, time_limit: Duration = forever) uses Clock, tasks {
     last timing.now returned now
       and now < end_of(time_limit)
       and (after timing.sleep returned _ { timing.now called })
+      and (after timing.may_carry_on returned _ { timing.now called })
       and (after Queue.attempt returned _ { timing.now called })
   }
 
@@ -211,6 +220,9 @@ pub fn Queue.run(edit self, time_limit: Duration = forever) uses Clock, tasks {
 // This is the only call of a handler, so a probe that has passed or failed is never run again.
 fn Queue.attempt(self, position: Size) -> Fault? {
   proved require position < @handlers.size and @report()[position].outcome == :pending
+
+  // The caller has just checked its time limit and for a cancel, and a wait would make that stale.
+  claim never uses tasks except [StoredHandler.call]
 
   // It calls this probe's own handler once, and returns what that gave.
   claim before StoredHandler.call(_, probe) { probe == @report()[position].probe }

@@ -275,6 +275,17 @@ test "a time limit leaves probes pending, and lets the handler in hand finish" {
   })
 }
 
+// A driver that blocks until the fixture answers gives no other task a turn.
+test "a cancel gets through between handlers that never wait" {
+  sim.set_max_delay(0ms)
+  (fixture, revised) = sample_change()
+  session(() => {
+    var queue = Queue(fixture, revised, 50, _ => () => sim.block_core(settling_time))
+    interrupt_after(150ms, each(Interruption.all), () => queue.run())
+    expect standings(queue) == "left passed 1, right passed 1, gone pending 0"
+  })
+}
+
 test "short runs wait out their time, and don't bring a retry forward" {
   Meter.will_read("left", [:busy])
   session(() => {
