@@ -19,6 +19,13 @@ pub type Schedule {
   }
   claim every recheck in @rechecks { is_within_limit(recheck, @retry) }
   claim is_heap(@turns.items(), comes_first)
+  // Only an attempt changes when a probe is due, so nothing can bring a retry forward.
+  claim every method {
+    every turn in @turns.items() {
+      (old @turns).items().has(turn)
+        or @rechecks[turn.position].attempts > (old @rechecks)[turn.position].attempts
+    }
+  }
 
 // Returns a schedule in which every probe is pending, and due now.
 pub fn Schedule.new(probes: [Text], retry: Retry, now: MonotonicTime) -> Schedule {
