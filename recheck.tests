@@ -223,6 +223,25 @@ test "a handler's own deadline isn't taken for a cancel" {
   })
 }
 
+// Fails unless every probe in a queue of its own passes.
+fn check_with_inner_queue() fails Fault {
+  var inner = sample_queue(Retry { max_attempts: 1 }) catch _ { panic("the sample is valid") }
+  inner.run()
+  if inner.report().any(line => line.outcome != :passed) { fail :other("an inner probe failed") }
+}
+
+test "a handler may run a queue of its own" {
+  Meter.will_read("right", [:good, :poor])
+  (fixture, revised) = sample_change()
+  session(() => {
+    var queue = Queue(fixture, revised, 50, _ => () => check_with_inner_queue())
+    queue.run()
+    expect standings(queue) == "left passed 1, right passed 2, gone passed 1"
+  })
+
+  expect measured() == List.filled(4, "left right gone").join(" ")
+}
+
 fn jam(probe: Str) fails Fault {
   read_meter(probe)
   if probe == "right" { panic("the fixture jammed") }
