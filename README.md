@@ -54,27 +54,28 @@ demo/main.stet does that with a pretend bench, and shows all three outcomes:
 
 ## What's proved
 - A pad counts as moved exactly when it's in both revisions and its x or y differs by more than the tolerance. Comparing in the other direction finds the same moved pads, and swaps the removed and the added.
-- A probe is queued, once, exactly when one of its pads moved or was removed. Its handler is made once, from an `AffectedProbe` that lists just those pads.
+- A probe is queued, once, exactly when one of its pads moved or was removed. The `AffectedProbe` that's worked out for it lists just those pads.
 - Every pad that a probe is linked to is on the board, and a refused probe leaves the fixture as it was.
-- The retry delay starts at `first_delay`, doubles with each failure and never exceeds `max_delay`. Each retry is scheduled with that delay, counted from the end of the failed attempt.
+- The retry delay starts at `first_delay`, doubles with each failure and never exceeds `max_delay`. Each retry is scheduled with that delay, counted from the end of the failed attempt, and only that probe's next attempt changes it.
 - No attempt starts before it's due, and the one that's due first goes first. `run` never asks to sleep past the next attempt or its time limit.
-- An attempt calls the handler that was made for that probe, once, and what it gave is recorded once, for that probe.
+- An attempt calls the handler that's stored for that probe, once, and what it gave is recorded once, for that probe.
 - A pass is always recorded, even after a cancel. A fault is recorded unless the task was canceled, and then it costs no attempt, whatever its kind.
 - `run` checks its time limit and for a cancel before each attempt, and starts none after either. It returns with a probe still pending only for one of those two reasons.
 - No probe joins or leaves the report, and each has one outcome. It's passed only if its last attempt gave no fault, and failed only after `max_attempts` attempts.
 - A pending probe always has exactly one attempt scheduled. One that has passed or failed is never attempted again, and its line of the report never changes.
 
 ### Where the proofs stop
-- The proofs about queues are checked with the handlers in this project. They assume that a handler, or `handler_for`, doesn't itself make or run a queue.
+- The proofs about queues are checked with the handlers in this project. They assume that a handler, or `handler_for`, doesn't itself make or run a queue. A handler that does is only tested.
+- They can't tell one function from another. So it's only tested that `handler_for` is called once with each `AffectedProbe`, and that what it returns is the handler that's stored.
 - They don't see inside five one-line functions, which are only tested. In handler.stet, `ask_for_handler` and `StoredHandler.call` make the calls of your code. In timing.stet, `sleep`, `is_canceled` and `may_carry_on` call Stet's `tasks`.
 - They say what's true when `run` returns, and not that it ever does.
 
 ## What's only tested
 - That `run` comes to an end, and that each attempt starts as soon as it may. tests/timeline.tests compares every start with a plain model, through generated time limits and cancels.
-- That every probe settles with a meter that loses calls and replies, and that a handler's panic reaches the caller.
+- That every probe settles with a meter that loses calls and replies, that a cancel gets through between handlers that never wait, and that a handler's panic reaches the caller.
 - The defaults: the three values of `Retry`, and that `run` has no time limit.
 - That probes are reported in the order they were added, that an `AffectedProbe` lists each pad once and in order, and the wording of reports and errors.
-- A fixture of 300,000 probes (bench/large.stet), which takes about a second. An unoptimized build is far slower on very large boards: about 1 s for 15,000 probes, and four times that for twice as many.
+- A fixture of 300,000 probes (bench/large.stet), which takes about a second. An unoptimized build, such as `stet run` makes, is far slower on very large boards, because std's `IdMap` is: about 1 s for 15,000 probes, and four times that for twice as many.
 
 ## What's checked at run time
 - The ranges of a `Tolerance`, a `Delay` and a `Count`, wherever the compiler can't prove them of your values.

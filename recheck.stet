@@ -75,7 +75,7 @@ pub fn Queue.new(
   // The first attempts are due at once.
   claim before Schedule.new(_, _, due) { timing.now returned due }
 
-  // Each handler is made once, for a probe whose pads are listed truly, and none is called yet.
+  // One handler is stored for each probe, whose pads are listed truly, and none is called yet.
   claim before StoredHandler.new(probe, _) {
     fixture.lists_its_changed_pads(probe, revised, tolerance)
   }
