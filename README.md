@@ -38,14 +38,16 @@ fn main() {
 | `fixture.affected_by(revised, tolerance)` | Lists the probes that would be queued, and the pads that are the reason. |
 | `session(work)` | Runs `work`, and returns its result. Queues and their handlers only live inside it. |
 | `Queue(fixture, revised, tolerance, handler_for, retry)` | Stores the handler that `handler_for` returns for each affected probe. |
-| `queue.run(time_limit)` | Calls handlers, one at a time, until none is pending or the optional limit has passed. Call it again to carry on. |
+| `queue.run(time_limit)` | Calls handlers, one at a time, until none is pending, the optional limit has passed or your task is canceled. Call it again to carry on. |
 | `queue.report()` | Gives each queued probe's `outcome`, `attempts` and `last_fault`. |
 | `queue.is_done()` | Says whether every probe has passed or failed. |
 
-- A handler fails with `:poor_contact(milliohms)`, `:busy` or `:other(reason)`.
+- A handler fails with `:poor_contact(milliohms)`, `:busy` or `:other(reason)`. It has to fail if a wait is cut short before it has measured, since returning counts as a pass even after a cancel.
+- To work in slices, use `time_limit` and not `tasks.within`. An attempt that a deadline interrupts isn't counted, so a handler that's slower than the deadline never finishes, and holds up the other probes. A loop around `run` should also stop once `tasks.is_canceled()`, or it spins.
 - `retry` is optional, and defaults to `Retry { first_delay: 1s, max_delay: 30s, max_attempts: 5 }`.
 - A tolerance can't be negative, a delay must be more than zero, and there's at least one attempt. Breaking one of those panics, so check settings from outside with `Tolerance.of`, `Delay.of` and `Count.of`.
 - A queue can be moved but not copied, so pass it with `edit` to a function that runs it. To keep a report, write `copy queue.report()`.
+- Each handler gets its own copy of whatever it uses from inside `session`. So make anything large that handlers read, such as a `Revision`, before you call `session`, and they'll share it. If it reaches them through a function's parameter, as `revised` might, begin that function with `from revised`.
 - If handlers use a port of yours, put its `with` around `session`, and make the provider a `shared type` if they change it.
 
 demo/main.stet does that with a pretend bench, and shows all three outcomes:
