@@ -182,6 +182,16 @@ pub fn Queue.run(edit self, time_limit: Duration = forever) uses Clock, tasks {
     Schedule.record called or timing.is_canceled returned true
   }
 
+  // A probe whose attempt was interrupted isn't left at the front, to hold up the next run too.
+  claim not timing.is_canceled returned true
+    or (last Queue.attempt(_, position) returned _
+      and last timing.now returned ended
+      and (after Queue.attempt returned _ { timing.now called })
+      and @schedule.is_due_at(
+        position,
+        ended + min(@schedule.retry.first_delay, @schedule.retry.max_delay),
+      ))
+
   // Each attempt is recorded before the next one starts.
   claim before Queue.attempt(_, _) { Queue.attempt.calls.size == Schedule.record.calls.size }
 

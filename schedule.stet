@@ -120,6 +120,10 @@ fn comes_first(a: Turn, b: Turn) -> Bool {
   a.due < b.due or (a.due == b.due and a.position < b.position)
 }
 
+pub spec fn Schedule.is_due_at(self, position: Int, time: MonotonicTime) -> Bool {
+  every turn in @turns.items() { turn.position != position or turn.due == time }
+}
+
 pub spec fn Schedule.total_attempts(self) -> Int { @rechecks.sum(recheck => recheck.attempts) }
 
 // A probe is only given up on once it has had every attempt, and it never gets more.

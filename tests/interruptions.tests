@@ -85,3 +85,23 @@ test "a stuck probe is pressed once, and the probes behind it pass" {
     ]
   })
 }
+
+type Milliseconds = Int where 1 <= it <= 300
+type Scripts = List<Script> where it.size <= 6
+
+// A run can be held up by one probe, so there are as many runs as probes.
+test "whichever probes hang, each is tried once before any is tried again" (
+  scripts: Scripts,
+  first_delay: Milliseconds,
+  max_delay: Milliseconds,
+  run_length: Milliseconds,
+  how: Stop,
+) {
+  recheck.session(() => {
+    var queue =
+      queue_of(scripts, Retry { first_delay: first_delay * 1ms, max_delay: max_delay * 1ms })
+    for _ in scripts { run_until_stopped(edit queue, run_length * 1ms, how) }
+    expect Bench.log.first_items(scripts.size).map(press => press.probe)
+      == queue.report().map(line => line.probe)
+  })
+}

@@ -5,19 +5,19 @@ import sim
 import tasks
 
 // Times are a few ticks, so that attempts, retries and limits often fall at the same moment.
-const tick = 2ms
+const tick = 10ms
 
 type Ticks = Int where 0 <= it <= 6
 type DelayTicks = Int where 1 <= it <= 6
 type MaxAttempts = Int where 1 <= it <= 4
 type Reading = good | poor | busy | silent
 
-// How long one call of a handler takes, and what it finds.
-data Visit { length: Ticks, reading: Reading }
+// How long one call of a handler takes, what it finds, and how long it needs to lift the probe if
+// its wait is cut short.
+data Visit { length: Ticks, reading: Reading, lift: Ticks = 0 }
 type Script = List<Visit> where it.size <= 5
 type Scripts = List<Script> where it.size <= 4
 
-// A cancel comes half a tick after its time, so that it never races with anything else.
 type Step = run_for(Ticks) | run_until_canceled(Ticks) | idle(Ticks) | run_to_end
 type Steps = List<Step> where it.size <= 8
 
@@ -52,7 +52,10 @@ FakeBench is Bench {
 
 fn check_contact(probe: Str) fails Fault {
   visit = Bench.begin(probe.to_int() else panic("a probe is named by its number"))
-  _ = tasks.sleep(visit.length * tick)
+  if tasks.sleep(visit.length * tick) is not :woke {
+    as_cleanup(() => _ = tasks.sleep(visit.lift * tick))
+  }
+
   if fault_of(visit.reading) is some(fault) { fail fault }
 }
 
@@ -82,17 +85,27 @@ fn Model.run(edit self, time_limit: Duration = forever, cancel_after: Duration =
   while @now < stop_at {
     pending = List.filled_by(@probes.size, n => n).filter(n => @probes[n].line.outcome == :pending)
     first = pending.min_by(n => (@probes[n].due, n)) else return
-    if @probes[first].due > @now { @now += tick / 2 } else { @attempt(first, canceled_at) }
+    if @probes[first].due > @now {
+      @now = min(@probes[first].due, stop_at)
+    } else {
+      @attempt(first, canceled_at)
+    }
   }
 }
 
 fn Model.attempt(edit self, n: Int, canceled_at: Duration) {
   visit = next_visit(@scripts, @starts, n)
   @starts.push(Start { probe: n, at: @now })
-  @now = min(@now + visit.length * tick, canceled_at)
-  if visit.reading != :good and @now == canceled_at { return }
+  @now += visit.length * tick
+  is_cut_short = @now > canceled_at
+  if is_cut_short { @now = canceled_at + visit.lift * tick }
 
   edit probe = @probes[n]
+  if is_cut_short and visit.reading != :good {
+    probe.due = @now + min(@retry.first_delay, @retry.max_delay)
+    return
+  }
+
   probe.line.attempts += 1
   if visit.reading == :good {
     probe.line.outcome = :passed
@@ -120,18 +133,17 @@ test "every attempt starts just when a plain model says" (
 
   recheck.session(() => {
     var queue = Queue(fixture, Revision([]), 0, probe => () => check_contact(probe.name), retry)
-    for step in steps + [Step.run_to_end] {
+    for at, step in steps + [Step.run_to_end] {
       match step {
         :run_for(ticks) => {
           queue.run(ticks * tick)
           model.run(time_limit: ticks * tick)
         }
         :run_until_canceled(ticks) => {
-          _ = tasks.within(ticks * tick + tick / 2, () => queue.run())
-          model.run(cancel_after: ticks * tick + tick / 2)
-          rest_of_tick = model.now % tick
-          _ = tasks.sleep(rest_of_tick)
-          model.now += rest_of_tick
+          // Each cancel comes later in its tick than anything before it, so that it never races.
+          cancel_after = ticks * tick + (at + 1) * 1ms - model.now % tick
+          _ = tasks.within(cancel_after, () => queue.run())
+          model.run(cancel_after: cancel_after)
         }
         :idle(ticks) => {
           _ = tasks.sleep(ticks * tick)
