@@ -3,7 +3,6 @@
 ## Open questions
 - **What is the "limit" on retries?** The spec could mean the delay's cap or a number of attempts. There are both, since no probe could be reported as failed without the second. The caller sets them.
 - **Does a busy fixture use up an attempt?** Here it does, just as poor contact does, so a good probe can fail if the fixture stays busy. The report gives each probe's last fault, to tell the two apart.
-- **Should an interrupted probe go to the back of the queue?** Here it keeps its place, and the next run tries it at once. So if every run is canceled during one slow handler, that probe is pressed again and again, past `max_attempts` and with no delay, and the probes behind it are never tried. The alternative is to give it a delay, still without counting the attempt.
 - **What should a probe whose pad was removed do?** It's queued like any other, and its handler decides what passing means.
 
 ## Rules that must always hold
@@ -17,6 +16,7 @@
 8. A retry never starts before its delay has passed.
 9. An attempt calls its own probe's handler, which was told just the pads of that probe that moved or were removed.
 10. A cancel never loses a pass, and never costs a probe an attempt.
+11. An interrupted probe isn't tried again until its wait is over, and until every probe that was already due has had its turn.
 
 ## Other rules
 - Pads and probes are matched by their exact names, including case. A renamed pad counts as removed and added, so its probes are queued.
@@ -28,5 +28,8 @@
 - A delay counts from the end of the failed attempt. A retry may start later than that, if another handler is running.
 - If `max_delay` is less than `first_delay`, every delay is `max_delay`.
 - A time limit never interrupts a handler. If probes are still pending, `run` waits out the whole limit, and a limit of zero or less runs nothing.
-- If the caller's task is canceled or past its deadline when a handler fails, that attempt isn't counted, and the probe stays pending and due, with no delay. A fault after a deadline that the handler set for itself does count.
+- An attempt is interrupted if its handler fails when the caller's task has been canceled or is past its deadline. It isn't counted, and the probe's line of the report stays as it was. A fault after a deadline that the handler set for itself does count.
+- An interrupted probe waits `first_delay`, or `max_delay` if that's less, however often it has failed or been interrupted. The wait counts from the end of the interrupted attempt, and a later run honors it. The probe then takes its turn as a retry does.
+- An interruption neither advances nor resets the doubling, which goes only by the number of counted failures.
+- A cancel that comes between attempts, or during a wait for one, changes no probe's turn.
 - A handler that panics isn't retried. The panic reaches the caller.

@@ -192,6 +192,16 @@ pub fn Queue.run(edit self, time_limit: Duration = forever) uses Clock, tasks {
         ended + min(@schedule.retry.first_delay, @schedule.retry.max_delay),
       ))
 
+  // Only an interrupted attempt is put off, and only once. So a cancel that comes between attempts,
+  // or during a wait for one, changes no probe's turn.
+  claim before Schedule.postpone(standing, _) {
+    last Queue.attempt(_, position) returned some(_)
+      and standing.next()?.position == position
+      and Queue.attempt.calls.size == Schedule.record.calls.size + 1
+      and last timing.is_canceled returned true
+      and Schedule.postpone never called
+  }
+
   // Each attempt is recorded before the next one starts.
   claim before Queue.attempt(_, _) { Queue.attempt.calls.size == Schedule.record.calls.size }
 
@@ -222,7 +232,11 @@ pub fn Queue.run(edit self, time_limit: Duration = forever) uses Clock, tasks {
     fault = @attempt(turn.position)
 
     // A cancel breaks the handler's waits, so this fault may say nothing about the probe.
-    if fault is not none and timing.is_canceled() { return }
+    if fault is not none and timing.is_canceled() {
+      @schedule.postpone(timing.now())
+      return
+    }
+
     @schedule.record(fault, timing.now())
   }
 }

@@ -19,8 +19,9 @@ pub type Schedule {
   }
   claim every recheck in @rechecks { is_within_limit(recheck, @retry) }
   claim is_heap(@turns.items(), comes_first)
-  // Only an attempt changes when a probe is due, so nothing can bring a retry forward.
-  claim every method {
+  // Only an attempt changes when a probe is due, so nothing can bring a retry forward. It's either
+  // counted or interrupted, and `postpone` has its own claims for that.
+  claim every method except [postpone] {
     every turn in @turns.items() {
       (old @turns).items().has(turn)
         or @rechecks[turn.position].attempts > (old @rechecks)[turn.position].attempts
@@ -114,6 +115,35 @@ pub fn Schedule.record(edit self, fault: Fault?, now: MonotonicTime) {
   }
 
   @turns.push(Turn { ..turn, due: now + @retry.delay_after(recheck.attempts) }, comes_first)
+}
+
+// Puts off the turn that `next` returns, whose attempt was interrupted and ended at `now`.
+pub fn Schedule.postpone(edit self, now: MonotonicTime) {
+  proved require @next() is not none
+
+  spec position = (old @turns).items()[0].position
+
+  // The report stays as it was, and so does the doubling, which goes by its count of attempts.
+  claim @retry == old @retry and @rechecks == old @rechecks
+
+  // The probe waits the shortest delay, and every other probe keeps its turn.
+  claim @is_due_at(position, now + min(@retry.first_delay, @retry.max_delay))
+  claim every turn in @turns.items() { turn.position == position or (old @turns).items().has(turn) }
+
+  // It can't hold up a probe that was already due, unless the clock has run out.
+  claim if now < MonotonicTime.distant_future() {
+    every postponed in @turns.items() {
+      every other in @turns.items() {
+        if postponed.position == position and other.due <= now { other.due < postponed.due }
+      }
+    }
+  }
+
+  turn = @turns.pop(comes_first) else panic("an attempt was interrupted with no turn to take")
+  prove (old @turns).items().count(other => other.position == position) == 1
+  prove @turns.items().count(other => other.position == position) == 0
+  prove every other in @turns.items() { other.position != position }
+  @turns.push(Turn { ..turn, due: now + @retry.delay_after(1) }, comes_first)
 }
 
 fn comes_first(a: Turn, b: Turn) -> Bool {
