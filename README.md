@@ -43,7 +43,9 @@ fn main() {
 | `queue.is_done()` | Says whether every probe has passed or failed. |
 
 - A handler fails with `:poor_contact(milliohms)`, `:busy` or `:other(reason)`. It has to fail if a wait is cut short before it has measured, since returning counts as a pass even after a cancel.
-- To work in slices, use `time_limit` and not `tasks.within`. An attempt that a deadline interrupts isn't counted, so a handler that's slower than the deadline never finishes, and holds up the other probes. A loop around `run` should also stop once `tasks.is_canceled()`, or it spins.
+- A deadline or a cancel, such as a watchdog's, interrupts a handler that's stuck. That attempt isn't counted. Its probe waits `first_delay` (or `max_delay`, if that's less), and the probes that were already due go ahead of it. So a handler that's slower than the deadline doesn't hold up the others, but its probe stays pending, and is pressed again after each wait, with no limit.
+- To work in slices, use `time_limit` and not `tasks.within`. A deadline also interrupts a good handler that starts just before it, and if runs follow each other at once, that probe's wait can end just before a deadline every time. So under a watchdog, give `run` a time limit that leaves room for your slowest handler, as in `tasks.within(10s, () => queue.run(7s))` for one that takes 2 s.
+- A loop around `run` should stop once `tasks.is_canceled()`, or it spins.
 - `retry` is optional, and defaults to `Retry { first_delay: 1s, max_delay: 30s, max_attempts: 5 }`.
 - A tolerance can't be negative, a delay must be more than zero, and there's at least one attempt. Breaking one of those panics, so check settings from outside with `Tolerance.of`, `Delay.of` and `Count.of`.
 - A queue can be moved but not copied, so pass it with `edit` to a function that runs it. To keep a report, write `copy queue.report()`.
@@ -60,8 +62,9 @@ demo/main.stet does that with a pretend bench, and shows all three outcomes:
 - Every pad that a probe is linked to is on the board, and a refused probe leaves the fixture as it was.
 - The retry delay starts at `first_delay`, doubles with each failure and never exceeds `max_delay`. Each retry is scheduled with that delay, counted from the end of the failed attempt, and only that probe's next attempt changes it.
 - No attempt starts before it's due, and the one that's due first goes first. `run` never asks to sleep past the next attempt or its time limit.
-- An attempt calls the handler that's stored for that probe, once, and what it gave is recorded once, for that probe.
+- An attempt calls the handler that's stored for that probe, once, and unless it was interrupted, what it gave is recorded once, for that probe.
 - A pass is always recorded, even after a cancel. A fault is recorded unless the task was canceled, and then it costs no attempt, whatever its kind.
+- After an interrupted attempt, the report is as it was, and that probe is due `first_delay` after the attempt ended, or `max_delay` if that's less. That puts it behind every probe that was already due. No other probe's turn changes, and a cancel that interrupts no attempt changes none.
 - `run` checks its time limit and for a cancel before each attempt, and starts none after either. It returns with a probe still pending only for one of those two reasons.
 - No probe joins or leaves the report, and each has one outcome. It's passed only if its last attempt gave no fault, and failed only after `max_attempts` attempts.
 - A pending probe always has exactly one attempt scheduled. One that has passed or failed is never attempted again, and its line of the report never changes.
@@ -74,6 +77,7 @@ demo/main.stet does that with a pretend bench, and shows all three outcomes:
 
 ## What's only tested
 - That `run` comes to an end, and that each attempt starts as soon as it may. tests/timeline.tests compares every start with a plain model, through generated time limits and cancels.
+- That over several interrupted runs, each probe is tried once before any is tried again, whichever of them hang. The proofs are about one run at a time.
 - That every probe settles with a meter that loses calls and replies, that a cancel gets through between handlers that never wait, and that a handler's panic reaches the caller.
 - The defaults: the three values of `Retry`, and that `run` has no time limit.
 - That probes are reported in the order they were added, that an `AffectedProbe` lists each pad once and in order, and the wording of reports and errors.

@@ -4,7 +4,7 @@ import recheck { Fault, Fixture, Pad, Queue, Retry, Revision }
 import sim
 import tasks
 
-type Reading = good | poor | hangs | blocks
+type Reading = good | slow | poor | hangs | blocks
 
 // A probe's readings, in order. The last one repeats.
 type Script = List<Reading> where it.size >= 1
@@ -37,6 +37,7 @@ with Bench = FakeBench { opened: Clock.monotonic() }
 fn check_contact(probe: Str) fails Fault {
   match Bench.press(probe) {
     :good => {}
+    :slow => if tasks.sleep(60ms) is not :woke { fail :busy }
     :poor => fail :poor_contact(900)
     :hangs => {
       _ = tasks.sleep(forever)
@@ -180,6 +181,19 @@ test "a handler that blocks past the deadline and fails waits from when it ended
     queue.run()
     expect presses() == "P1 at 0s, P2 at 250ms, P1 at 1.25s"
     expect lines(queue) == ["P1: passed after 1 attempt", "P2: passed after 1 attempt"]
+  })
+}
+
+test "a time limit inside a watchdog leaves room for a slow handler to finish" {
+  recheck.session(() => {
+    var queue = queue_of([[:hangs], [:slow], [:slow]])
+    for _ in 0..3 { _ = tasks.within(100ms, () => queue.run(30ms)) }
+    expect presses() == "P1 at 0s, P2 at 100ms, P3 at 160ms"
+    expect lines(queue) == [
+      "P1: pending after 0 attempts",
+      "P2: passed after 1 attempt",
+      "P3: passed after 1 attempt",
+    ]
   })
 }
 
