@@ -1,10 +1,5 @@
 # Notes
 
-## Open questions
-- **What is the "limit" on retries?** The spec could mean the delay's cap or a number of attempts. There are both, since no probe could be reported as failed without the second. The caller sets them.
-- **Does a busy fixture use up an attempt?** Here it does, just as poor contact does, so a good probe can fail if the fixture stays busy. The report gives each probe's last fault, to tell the two apart.
-- **What should a probe whose pad was removed do?** It's queued like any other, and its handler decides what passing means.
-
 ## Rules that must always hold
 1. A pad counts as moved exactly when its x or its y differs by more than the tolerance.
 2. Comparing two revisions gives the same answer in either direction.
@@ -25,6 +20,9 @@
 - A fixture is always compared from the revision that it was built for, so small shifts over several revisions add up.
 - A probe may have several pads or none, and probes may share a pad. A pad that's named twice for one probe counts once.
 - Probes are reported, and first tried, in the order they were added. Retries go in the order they fall due, and ties in the order added.
+- A probe whose pad was removed runs its handler like any other, and the handler decides what passing means.
+- The limit on retries is both a cap on the delay and a number of attempts.
+- A busy fixture uses up an attempt, just as poor contact does.
 - A delay counts from the end of the failed attempt. A retry may start later than that, if another handler is running.
 - If `max_delay` is less than `first_delay`, every delay is `max_delay`.
 - A time limit never interrupts a handler. If probes are still pending, `run` waits out the whole limit, and a limit of zero or less runs nothing.
@@ -32,4 +30,5 @@
 - An interrupted probe waits `first_delay`, or `max_delay` if that's less, however often it has failed or been interrupted. The wait counts from the end of the interrupted attempt, and a later run honors it. The probe then takes its turn as a retry does.
 - An interruption neither advances nor resets the doubling, which goes only by the number of counted failures.
 - A cancel that comes between attempts, or during a wait for one, changes no probe's turn.
+- A handler that returns after a cancel has passed.
 - A handler that panics isn't retried. The panic reaches the caller.
