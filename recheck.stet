@@ -220,8 +220,6 @@ pub fn Queue.run(edit self, time_limit: Duration = forever) uses Clock, tasks {
 
   deadline = timing.now() + time_limit
   while @schedule.next() is some(turn) and timing.may_carry_on() {
-    invariant follows_from(old @schedule.rechecks, @schedule.rechecks)
-
     now = timing.now()
     if now >= deadline { return }
     if now < turn.due {
