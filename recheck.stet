@@ -114,6 +114,9 @@ pub fn Queue.run(edit self, time_limit: Duration = forever) uses Clock, tasks {
   // Only `attempt` calls a handler, so the claims about its calls cover them all.
   claim never uses StoredHandler.call except [Queue.attempt]
 
+  // It keeps its schedule, since a new one would forget each probe's wait.
+  claim never uses Schedule.new except [StoredHandler.call]
+
   // It has no other waits, so the claims about the time limit and cancels cover them all.
   claim never uses tasks except [
     timing.sleep,
