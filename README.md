@@ -43,7 +43,7 @@ fn main() {
 | `queue.is_done()` | Says whether every probe has passed or failed. |
 
 - A handler fails with `:poor_contact(milliohms)`, `:busy` or `:other(reason)`. It has to fail if a wait is cut short before it has measured, since returning counts as a pass even after a cancel.
-- A deadline or a cancel, such as a watchdog's, interrupts a handler that's stuck. That attempt isn't counted. Its probe waits `first_delay` (or `max_delay`, if that's less), and the probes that were already due go ahead of it. So a handler that's slower than the deadline doesn't hold up the others, but its probe stays pending, and is pressed again after each wait, with no limit.
+- A deadline or a cancel, such as a watchdog's, interrupts a handler that's stuck in a wait. That attempt isn't counted. Its probe waits `first_delay` (or `max_delay`, if that's less), and the probes that were already due go ahead of it. So a handler that's slower than the deadline doesn't hold up the others, but its probe stays pending, and is pressed again after each wait, with no limit.
 - To work in slices, use `time_limit` and not `tasks.within`. A deadline also interrupts a good handler that starts just before it, and if runs follow each other at once, that probe's wait can end just before a deadline every time. So under a watchdog, give `run` a time limit that leaves room for your slowest handler, as in `tasks.within(10s, () => queue.run(7s))` for one that takes 2 s.
 - A loop around `run` should stop once `tasks.is_canceled()`, or it spins.
 - `retry` is optional, and defaults to `Retry { first_delay: 1s, max_delay: 30s, max_attempts: 5 }`.
