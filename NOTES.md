@@ -7,11 +7,14 @@
 4. Every pad that a probe is linked to is on the fixture's board.
 5. The retry delay doubles with each failure, and never exceeds the cap.
 6. Each queued probe is reported as exactly one of passed, failed and pending, and as passed only if its handler succeeded.
-7. A probe that has passed or failed is never run again, so a queue can't be copied. A pending one is never forgotten.
+7. A probe that has passed or failed is never run again, unless resuming starts it afresh. So a queue can't be copied. A pending probe is never forgotten while it's queued.
 8. A retry never starts before its delay has passed.
 9. An attempt calls its own probe's handler, which was told just the pads of that probe that moved or were removed.
 10. A cancel never loses a pass, and never costs a probe an attempt.
 11. An interrupted probe isn't tried again until its wait is over, and until every probe that was already due has had its turn.
+12. A pass is carried over only for the same probe on the same pads, none of which has moved, gone or come back since it passed.
+13. Saving and then resuming, with nothing changed or repaired, keeps every line of the report and the order of turns, and shortens no wait.
+14. A record never changes which probes are queued, and a damaged one is refused.
 
 ## Other rules
 - Pads and probes are matched by their exact names, including case. A renamed pad counts as removed and added, so its probes are queued.
@@ -32,3 +35,12 @@
 - A cancel that comes between attempts, or during a wait for one, changes no probe's turn.
 - A handler that returns after a cancel has passed.
 - A handler that panics isn't retried. The panic reaches the caller.
+- Saving changes nothing, and a record gives back names and faults exactly.
+- A resumed queue has the saved tolerance and retry settings. It queues the probes that a new queue would, in the same order, and tells their handlers the same. The record's other probes are dropped, so one that's queued again later starts afresh.
+- A line is carried over exactly when the record has that probe on the same pads, in any order and at exactly the same places on the fixture's own board, none of them has moved, gone or come back since the line's revision, and the probe isn't named as repaired.
+- A line's revision is the one on which it passed or failed, however many resumes ago. A pending line's is that of the queue that was saved.
+- Any other queued probe starts afresh: pending after 0 attempts, with no last fault, and due at the moment of resuming. Its next attempt is a first one, so a wait from before doesn't apply to it.
+- For a pending probe that's carried over, no time passes between saving and resuming. It keeps what was left of its wait, its doubling, and its place among those that were already due. Ties go in the order added to the fixture that's given on resuming.
+- The moment of resuming comes after `handler_for` has been called for every probe, so the time that resuming takes shortens no wait.
+- Resuming refuses a bad record before it looks at the repaired names, and then the first of those that isn't queued. A refusal doesn't call `handler_for`.
+- A record is one line of text. White space that's added at its end is ignored.
