@@ -51,6 +51,14 @@ pub fn Fixture.lands_on(self, probe: Str, pad: Str) -> Bool {
     and @contacts.has(probe_id, pad_id)
 }
 
+// Returns the pads that a probe lands on, as they are on the fixture's own board.
+internal fn Fixture.pads_of(self, probe: Str) -> List<Pad> {
+  require @has_probe(probe)
+
+  id = @probes.find(probe) else panic("the fixture has this probe")
+  @contacts.rights_of(id).map(pad_id => @board.pads.at(pad_id))
+}
+
 // Adds a probe that lands on the named pads. A pad that isn't on the board is refused, since a
 // misspelled one would never be seen to move.
 pub fn Fixture.add_probe(edit self, probe: Str, pads: [Text]) fails ProbeError {

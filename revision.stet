@@ -5,6 +5,10 @@ import idmap { Id, NamedIdMap }
 // A pad is known by its name from one revision to the next. x and y are in whole micrometers.
 pub data Pad { name: Text, x: Int, y: Int }
 
+pub data Place { x: Int, y: Int }
+
+internal fn Pad.place(self) -> Place { Place { x: @x, y: @y } }
+
 // How far a pad may shift along each axis, in micrometers, without counting as moved.
 pub type Tolerance = Int where it >= 0
 
@@ -74,7 +78,7 @@ pub fn Revision.compare(self, revised: Revision, tolerance: Tolerance) -> Change
 
   Changes {
     moved: @names_where(
-      pad => revised.pad(pad.name) is some(now) and has_moved(pad, now, tolerance)
+      pad => revised.pad(pad.name) is some(now) and has_moved(pad.place(), now.place(), tolerance)
     ),
     removed: @names_where(pad => not revised.has(pad.name)),
     added: revised.names_where(pad => not @has(pad.name)),
@@ -101,7 +105,7 @@ fn Revision.names_where(self, matches: pure fn(Pad) -> Bool) -> Set<Text> {
   names
 }
 
-fn has_moved(before: Pad, after: Pad, tolerance: Tolerance) -> Bool {
+pub fn has_moved(before: Place, after: Place, tolerance: Tolerance) -> Bool {
   distance(before.x, after.x) > tolerance or distance(before.y, after.y) > tolerance
 }
 
