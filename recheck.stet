@@ -116,6 +116,7 @@ pub fn Queue.run(edit self, time_limit: Duration = forever) uses Clock, tasks {
 
   // It keeps its schedule, since a new one would forget each probe's wait.
   claim never uses Schedule.new except [StoredHandler.call]
+  claim never uses Schedule.resume except [StoredHandler.call]
 
   // It has no other waits, so the claims about the time limit and cancels cover them all.
   claim never uses tasks except [

@@ -7,6 +7,10 @@ import ./retry { Retry }
 // The next attempt for the recheck at this position.
 pub data Turn { position: Size, due: MonotonicTime }
 
+// How one probe stands at some moment. If it's pending, `wait` is the time until it's due, which is
+// negative once it's overdue, so that it keeps its place. Otherwise `wait` is zero.
+pub data Standing { recheck: Recheck, wait: Duration }
+
 pub type Schedule {
   pub readonly retry: Retry,
   pub readonly rechecks: List<Recheck>,
@@ -31,22 +35,38 @@ pub type Schedule {
 // Returns a schedule in which every probe is pending, and due now.
 pub fn Schedule.new(probes: [Text], retry: Retry, now: MonotonicTime) -> Schedule {
   claim result.retry == retry and result.rechecks.size == probes.size
-  claim every position, probe in probes { result.rechecks[position] == untried(probe) }
+  claim every position, probe in probes { result.rechecks[position] == untried(probe).recheck }
   claim every turn in result.turns.items() { turn.due == now }
 
-  var turns = Heap<Turn>()
-  for position in 0..probes.size {
-    invariant every turn in turns.items() { turn.position < position and turn.due == now }
-    invariant every done in 0..position { turns.items().count(turn => turn.position == done) == 1 }
-
-    turns.push(Turn { position, due: now }, comes_first)
-  }
-
-  Schedule { retry, rechecks: probes.map(untried), turns }
+  Schedule.resume(probes.map(untried), retry, now)
 }
 
-fn untried(probe: Str) -> Recheck {
-  Recheck { probe, outcome: :pending, attempts: 0, last_fault: none }
+// Returns a schedule in which the probes stand like this now.
+pub fn Schedule.resume(standings: [Standing], retry: Retry, now: MonotonicTime) -> Schedule {
+  proved require every standing in standings { is_within_limit(standing.recheck, retry) }
+
+  var turns = Heap<Turn>()
+  for position, standing in standings {
+    if standing.recheck.outcome == :pending {
+      turns.push(Turn { position, due: now + standing.wait }, comes_first)
+    }
+  }
+
+  Schedule { retry, rechecks: standings.map(standing => standing.recheck), turns }
+}
+
+pub fn untried(probe: Str) -> Standing {
+  Standing {
+    recheck: Recheck { probe, outcome: :pending, attempts: 0, last_fault: none },
+    wait: 0s,
+  }
+}
+
+// Returns how each probe stands now, in the order of `rechecks`.
+pub fn Schedule.standings(self, now: MonotonicTime) -> List<Standing> {
+  var standings = @rechecks.map(recheck => Standing { recheck, wait: 0s })
+  for turn in @turns.unordered() { standings[turn.position].wait = turn.due - now }
+  standings
 }
 
 // Returns the turn that's due first, which may be in the future.

@@ -31,3 +31,23 @@ test "other probes go ahead of a retry, and ties go in the order queued" {
 test "a schedule with no probes has nothing to do" {
   expect Schedule([], four_tries, Clock.monotonic()).next() is none
 }
+
+test "a resumed schedule keeps each wait and each overdue probe's place, on any clock" {
+  start = Clock.monotonic()
+  var schedule = Schedule(["P1", "P2", "P3", "P4"], four_tries, start)
+  schedule.record(:busy, start)
+  schedule.record(none, start)
+  schedule.record(:busy, start + 2s)
+  standings = schedule.standings(start + 2.5s)
+  expect standings.map(standing => standing.wait) == [-1.5s, 0s, 500ms, -2.5s]
+
+  now = start + each(-24h, 0s, 24h)
+  var resumed = Schedule.resume(standings, four_tries, now), turns = List<(Int, Duration)>()
+  expect resumed.rechecks == schedule.rechecks
+  while resumed.next() is some(turn) {
+    turns.push((turn.position, turn.due - now))
+    resumed.record(none, now)
+  }
+
+  expect turns == [(3, -2.5s), (0, -1.5s), (2, 500ms)]
+}
