@@ -1,8 +1,13 @@
 // Why an attempt fails, and how a probe's recheck stands.
 
+import json { Json }
+
 // What a handler fails with. poor_contact holds the resistance that was measured, in milliohms, and
 // other is for anything else, such as a meter that didn't answer. Each uses up an attempt.
 pub type Fault = poor_contact(Int) | busy | other(Text)
+
+// A record holds a fault's parts, since its text wouldn't tell `busy` from an `other`.
+Fault is Json
 
 Fault is Shown {
   fn text(self) -> Text {
