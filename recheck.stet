@@ -8,11 +8,13 @@ import runs
 import tasks
 
 import ./fixture
+import ./footprint { Footprint }
 import ./handler { StoredHandler }
 import ./outcome
+import ./record { Line, Record }
 import ./retry
 import ./revision
-import ./schedule { Schedule }
+import ./schedule { Schedule, Standing }
 import ./timing
 
 pub type Pad = revision.Pad
@@ -33,13 +35,21 @@ pub type Fault = outcome.Fault
 pub type Outcome = outcome.Outcome
 pub type Recheck = outcome.Recheck
 
+pub type ResumeError = record.ResumeError
+
 // Rechecks one probe, and returns if it passed. It may use its writer's ports, and wait.
 pub type Handler = handler.Handler
 
 // A stored handler for each affected probe. It can only be used inside `session`. It's unique,
 // since a copy would run probes that the original had already settled.
-pub unique type Queue { schedule: Schedule, handlers: List<StoredHandler> }
-  claim @handlers.size == @schedule.rechecks.size
+pub unique type Queue {
+  schedule: Schedule,
+  handlers: List<StoredHandler>,
+  tolerance: Tolerance,
+  // Each probe's pads on the revision that it passed or failed on, or on this one if it's pending.
+  footprints: List<Footprint>,
+}
+  claim @handlers.size == @schedule.rechecks.size and @footprints.size == @handlers.size
   claim every position, stored in @handlers {
     stored.made_for.name == @schedule.rechecks[position].probe
   }
@@ -89,7 +99,51 @@ pub fn Queue.new(
 
   probes = fixture.affected_by(revised, tolerance)
   handlers = probes.map(probe => StoredHandler(probe, handler_for))
-  Queue { schedule: Schedule(probes.map(probe => probe.name), retry, timing.now()), handlers }
+  footprints = probes.map(probe => footprint.of(fixture, probe.name, revised))
+  schedule = Schedule(probes.map(probe => probe.name), retry, timing.now())
+  Queue { schedule, handlers, tolerance, footprints }
+}
+
+// Makes the queue that `new` would, with the record's tolerance and retry settings. A probe keeps
+// its line from the record unless its pads have changed since then, or it's named in `repaired`.
+pub fn Queue.resume(
+  record: Str,
+  fixture: Fixture,
+  revised: Revision,
+  handler_for: fn(AffectedProbe) -> Handler,
+  repaired: [Text] = [],
+) -> Queue fails ResumeError uses Clock {
+  saved = Record.decode(record)
+  probes = fixture.affected_by(revised, saved.tolerance)
+  queued = Set.of(probes.map(probe => probe.name))
+  if repaired.first_where(name => not queued.has(name)) is some(name) { fail :not_queued(name) }
+
+  repairs = Set.of(repaired)
+  var standings = List<Standing>(), footprints = List<Footprint>()
+  for probe in probes {
+    pads = footprint.of(fixture, probe.name, revised)
+    line = saved.resumed_line(probe.name, pads, repairs.has(probe.name))
+    standings.push(line.standing(probe.name))
+    footprints.push(take line.pads)
+  }
+
+  // The clock is read last, so that the time that all this takes doesn't come out of a wait.
+  handlers = probes.map(probe => StoredHandler(probe, handler_for))
+  schedule = Schedule.resume(standings, saved.retry(), timing.now())
+  Queue { schedule, handlers, tolerance: saved.tolerance, footprints }
+}
+
+// Returns the queue's progress as one line of text, for `resume` to carry on from.
+pub fn Queue.save(self) -> Text uses Clock { @record_at(timing.now()).encode() }
+
+fn Queue.record_at(self, now: MonotonicTime) -> Record {
+  var lines = Map<Text, Line>()
+  for position, standing in @schedule.standings(now) {
+    lines[standing.recheck.probe] = Line(standing, @footprints[position])
+  }
+
+  Retry { first_delay, max_delay, max_attempts } = @schedule.retry
+  Record { tolerance: @tolerance, first_delay, max_delay, max_attempts, lines }
 }
 
 // Returns how each queued probe stands, in the order that they were added to the fixture.

@@ -5,19 +5,22 @@ import json { Json }
 import time { Seconds }
 
 import ./footprint { Footprint }
-import ./outcome { Fault, Outcome }
+import ./outcome { Fault, Outcome, Recheck }
 import ./retry { Count, Retry }
 import ./revision { Tolerance }
+import ./schedule { Standing }
 
 const marker = "recheck-record "
 
-pub type ResumeError = not_a_record | damaged
+// not_queued holds the name of a probe that was said to be repaired.
+pub type ResumeError = not_a_record | damaged | not_queued(Text)
 
 ResumeError is Shown {
   fn text(self) -> Text {
     match self {
       :not_a_record => "the text isn't the record of a recheck"
       :damaged => "the record was cut short or damaged"
+      :not_queued(probe) => "the probe {probe} is named as repaired, but isn't queued"
     }
   }
 }
@@ -44,6 +47,16 @@ pub data Record {
 
 Record is Json { is_saved = true }
 
+pub fn Line.new(standing: Standing, pads: Footprint) -> Line {
+  Recheck { outcome, attempts, last_fault, .. } = standing.recheck
+  Line { outcome, attempts, last_fault, wait: standing.wait, pads }
+}
+
+pub fn Line.standing(self, probe: Str) -> Standing {
+  recheck = Recheck { probe, outcome: @outcome, attempts: @attempts, last_fault: @last_fault }
+  Standing { recheck, wait: @wait }
+}
+
 // Anyone can work out a seal, so what's inside one still has to be checked.
 fn Line.is_possible(self, max_attempts: Int) -> Bool {
   match @outcome {
@@ -55,6 +68,18 @@ fn Line.is_possible(self, max_attempts: Int) -> Bool {
 
 pub fn Record.retry(self) -> Retry {
   Retry { first_delay: @first_delay, max_delay: @max_delay, max_attempts: @max_attempts }
+}
+
+// Returns the line that a queued probe resumes with, if its pads are now `pads`.
+pub fn Record.resumed_line(self, probe: Str, take pads: Footprint, is_repaired: Bool) -> Line {
+  if not is_repaired
+      and @lines.get(probe) is some(line)
+      and footprint.is_unchanged(line.pads, pads, @tolerance) {
+    // A line keeps the revision that it passed or failed on, so that small shifts add up.
+    return if line.outcome == :pending { Line { ..line, pads } } else { line }
+  }
+
+  Line(schedule.untried(probe), pads)
 }
 
 pub fn Record.encode(self) -> Text { sealed(json.encode(self)) }
