@@ -142,8 +142,7 @@ fn Queue.record_at(self, now: MonotonicTime) -> Record {
     lines[standing.recheck.probe] = Line(standing, @footprints[position])
   }
 
-  Retry { first_delay, max_delay, max_attempts } = @schedule.retry
-  Record { tolerance: @tolerance, first_delay, max_delay, max_attempts, lines }
+  Record(@tolerance, @schedule.retry, lines)
 }
 
 // Returns how each queued probe stands, in the order that they were added to the fixture.

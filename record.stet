@@ -34,16 +34,16 @@ pub data Line {
   pads: Footprint,
 }
 
-pub data Record {
-  tolerance: Tolerance,
+// Anyone can work out a seal, so the reader also tests what's inside one against these claims.
+pub type Record {
+  pub readonly tolerance: Tolerance,
   first_delay: Seconds,
   max_delay: Seconds,
   max_attempts: Count,
-  lines: Map<Text, Line>,
+  pub readonly lines: Map<Text, Line>,
 }
-  where first_delay > 0s
-    and max_delay > 0s
-    and lines.all((_, line) => line.is_possible(max_attempts))
+  claim @first_delay > 0s and @max_delay > 0s
+  claim every _, line in @lines { line.is_possible(@max_attempts) }
 
 Record is Json { is_saved = true }
 
@@ -57,13 +57,19 @@ pub fn Line.standing(self, probe: Str) -> Standing {
   Standing { recheck, wait: @wait }
 }
 
-// Anyone can work out a seal, so what's inside one still has to be checked.
-fn Line.is_possible(self, max_attempts: Int) -> Bool {
+pub fn Line.is_possible(self, max_attempts: Int) -> Bool {
   match @outcome {
     :pending => 0 <= @attempts < max_attempts
     :passed => 1 <= @attempts <= max_attempts
     :failed => @attempts == max_attempts and @last_fault is not none
   }
+}
+
+pub fn Record.new(tolerance: Tolerance, retry: Retry, take lines: Map<Text, Line>) -> Record {
+  proved require every _, line in lines { line.is_possible(retry.max_attempts) }
+
+  Retry { first_delay, max_delay, max_attempts } = retry
+  Record { tolerance, first_delay, max_delay, max_attempts, lines }
 }
 
 pub fn Record.retry(self) -> Retry {
