@@ -1,5 +1,7 @@
 #!/bin/sh
-# Runs the large fixture optimized, since an unoptimized build checks all of an IdMap at every add.
+# Runs the large fixtures optimized, since an unoptimized build checks all of an IdMap at every add.
 set -e
 stet build bench/large.stet -o tmp/large
 tmp/large
+stet build bench/resume.stet -o tmp/resume
+tmp/resume
