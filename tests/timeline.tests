@@ -18,7 +18,16 @@ data Visit { length: Ticks, reading: Reading, lift: Ticks = 0 }
 type Script = List<Visit> where it.size <= 5
 type Scripts = List<Script> where it.size <= 4
 
-type Step = run_for(Ticks) | run_until_canceled(Ticks) | idle(Ticks) | run_to_end
+// Whether each probe is repaired while the station is shut down.
+type Repairs = [Bool; 4]
+
+type Step =
+  | run_for(Ticks)
+  | run_until_canceled(Ticks)
+  | idle(Ticks)
+  | shut_down(Ticks, Repairs)
+  | run_to_end
+
 type Steps = List<Step> where it.size <= 8
 
 data Start { probe: Int, at: Duration }
@@ -70,13 +79,20 @@ type Model {
 }
 
 fn Model.new(scripts: Scripts, retry: Retry) -> Model {
-  probes = List.filled_by(scripts.size, n => ModelProbe {
-    line: Recheck { probe: "{n}", outcome: :pending, attempts: 0, last_fault: none },
-    due: 0s,
-    delay: retry.first_delay,
-  })
+  Model { scripts, retry, probes: List.filled_by(scripts.size, n => fresh_probe(n, retry, 0s)) }
+}
 
-  Model { scripts, retry, probes }
+fn fresh_probe(n: Int, retry: Retry, due: Duration) -> ModelProbe {
+  line = Recheck { probe: "{n}", outcome: :pending, attempts: 0, last_fault: none }
+  ModelProbe { line, due, delay: retry.first_delay }
+}
+
+// No time passes for a probe that's carried over.
+fn Model.shut_down(edit self, time: Duration, repairs: Repairs) {
+  @now += time
+  for n in 0..@probes.size {
+    if repairs[n] { @probes[n] = fresh_probe(n, @retry, @now) } else { @probes[n].due += time }
+  }
 }
 
 fn Model.run(edit self, time_limit: Duration = forever, cancel_after: Duration = forever) {
@@ -149,12 +165,26 @@ test "every attempt starts just when a plain model says" (
           _ = tasks.sleep(ticks * tick)
           model.now += ticks * tick
         }
+        :shut_down(ticks, repairs) => {
+          record = queue.save()
+          _ = tasks.sleep(ticks * tick)
+          repaired = List.filled_by(scripts.size, n => n).filter(n => repairs[n]).map(n => "{n}")
+          queue = Queue.resume(
+            record,
+            fixture,
+            Revision([]),
+            probe => () => check_contact(probe.name),
+            repaired,
+          )
+          model.shut_down(ticks * tick, repairs)
+        }
         :run_to_end => {
           queue.run()
           model.run()
         }
       }
 
+      _ = queue.save()  // This changes nothing.
       expect Bench.starts == model.starts
       expect queue.report() == model.probes.map(probe => probe.line)
       expect Clock.monotonic() - Bench.opened == model.now
