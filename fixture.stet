@@ -53,7 +53,12 @@ pub fn Fixture.lands_on(self, probe: Str, pad: Str) -> Bool {
 
 // Returns the pads that a probe lands on, as they are on the fixture's own board.
 internal fn Fixture.pads_of(self, probe: Str) -> List<Pad> {
-  require @has_probe(probe)
+  proved require @has_probe(probe)
+
+  claim every pad in result { @lands_on(probe, pad.name) and @board.pad(pad.name) == pad }
+  claim every name: Text {
+    if @lands_on(probe, name) { result.any(pad => pad.name == name) }
+  }
 
   id = @probes.find(probe) else panic("the fixture has this probe")
   @contacts.rights_of(id).map(pad_id => @board.pads.at(pad_id))
@@ -96,6 +101,7 @@ pub fn Fixture.affected_by(self, revised: Revision, tolerance: Tolerance) -> Lis
   }
 
   claim every probe in result { @lists_its_changed_pads(probe, revised, tolerance) }
+  claim every probe in result { @has_probe(probe.name) }
 
   changes = @board.compare(revised, tolerance)
   var affected = List<AffectedProbe>()

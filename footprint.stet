@@ -1,7 +1,7 @@
 // Where a probe's pads were when it was checked, and whether that check still stands.
 
 import ./fixture { Fixture }
-import ./revision { Place, Revision, Tolerance, has_moved }
+import ./revision { Pad, Place, Revision, Tolerance, has_moved, was_moved }
 
 // One pad's place on the fixture's own board, and its place in a revision that still has it.
 pub data Site { built: Place, revised: Place? }
@@ -10,7 +10,9 @@ pub data Site { built: Place, revised: Place? }
 pub type Footprint = Map<Text, Site>
 
 pub fn of(fixture: Fixture, probe: Str, revised: Revision) -> Footprint {
-  require fixture.has_probe(probe)
+  proved require fixture.has_probe(probe)
+
+  claim describes(result, fixture, probe, revised)
 
   Map.of(
     fixture.pads_of(probe),
@@ -20,6 +22,13 @@ pub fn of(fixture: Fixture, probe: Str, revised: Revision) -> Footprint {
 
 // Whether both have the same pads, built at the same places, and none has moved, gone or come back.
 pub fn is_unchanged(before: Footprint, after: Footprint, tolerance: Tolerance) -> Bool {
+  claim result == every pad: Text {
+    before.has(pad) == after.has(pad)
+      and if before.get(pad) is some(was) and after.get(pad) is some(now) {
+        was.built == now.built and is_near(was.revised, now.revised, tolerance)
+      }
+  }
+
   after.all((pad, _) => before.has(pad))
     and before.all((pad, was) => after.get(pad) is some(now) and stayed_put(was, now, tolerance))
 }
@@ -29,5 +38,61 @@ fn stayed_put(before: Site, after: Site, tolerance: Tolerance) -> Bool {
     (some(was), some(now)) => not has_moved(was, now, tolerance)
     (none, none) => true
     (some(_), none) | (none, some(_)) => false
+  }
+}
+
+// It has just the pads that the probe lands on, at their true places on the board and in `revised`.
+pub spec fn describes(pads: Footprint, fixture: Fixture, probe: Str, revised: Revision) -> Bool {
+  still_fits(pads, fixture, probe, revised, 0)
+}
+
+// The same, except that each pad may since have shifted within the tolerance.
+pub spec fn still_fits(
+  pads: Footprint,
+  fixture: Fixture,
+  probe: Str,
+  revised: Revision,
+  tolerance: Int,
+) -> Bool {
+  every pad: Text {
+    pads.has(pad) == fixture.lands_on(probe, pad)
+      and if pads.get(pad) is some(site) {
+        place_of(pad, fixture.board) == site.built
+          and is_near(site.revised, place_of(pad, revised), tolerance)
+      }
+  }
+}
+
+spec fn place_of(name: Str, revision: Revision) -> Place? {
+  if revision.pad(name) is some(pad) { Place { x: pad.x, y: pad.y } } else { none }
+}
+
+spec fn is_near(before: Place?, after: Place?, tolerance: Int) -> Bool {
+  if before is some(a) and after is some(b) {
+    -tolerance <= a.x - b.x <= tolerance and -tolerance <= a.y - b.y <= tolerance
+  } else {
+    before is none and after is none
+  }
+}
+
+// A footprint that was taken on one fixture and revision stands in for them, by the rule for
+// carrying a line over.
+pub proof fn a_footprint_fits_only_unchanged_pads(
+  pads: Footprint,
+  probe: Text,
+  fixture: Fixture,
+  revised: Revision,
+  later_fixture: Fixture,
+  later_revised: Revision,
+  tolerance: Tolerance,
+) {
+  require describes(pads, fixture, probe, revised)
+  claim still_fits(pads, later_fixture, probe, later_revised, tolerance) == every pad: Text {
+    fixture.lands_on(probe, pad) == later_fixture.lands_on(probe, pad)
+      and if fixture.lands_on(probe, pad) {
+        fixture.board.pad(pad) == later_fixture.board.pad(pad)
+          and revised.has(pad) == later_revised.has(pad)
+          and not was_moved(pad, revised, later_revised, tolerance)
+      }
   }
 }

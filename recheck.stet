@@ -53,6 +53,10 @@ pub unique type Queue {
   claim every position, stored in @handlers {
     stored.made_for.name == @schedule.rechecks[position].probe
   }
+  // No probe is queued twice.
+  claim every j in 0..@handlers.size {
+    every i in 0..j { @handlers[i].made_for.name != @handlers[j].made_for.name }
+  }
 
 // Runs `work`, which may make and run queues. Their handlers last until it returns, and use the
 // providers that surround this call.
@@ -72,15 +76,14 @@ pub fn Queue.new(
       == fixture.is_affected(name, revised, tolerance)
   }
 
-  claim every j in 0..result.report().size {
-    every i in 0..j { result.report()[i].probe != result.report()[j].probe }
-  }
-
   claim every recheck in result.report() {
     recheck.outcome == :pending and recheck.attempts == 0 and recheck.last_fault is none
   }
 
-  claim result.schedule.retry == retry
+  claim result.schedule.retry == retry and result.tolerance == tolerance
+  claim every position, recheck in result.report() {
+    footprint.describes(result.footprints[position], fixture, recheck.probe, revised)
+  }
 
   // The first attempts are due at once.
   claim before Schedule.new(_, _, due) { timing.now returned due }
@@ -113,19 +116,61 @@ pub fn Queue.resume(
   handler_for: fn(AffectedProbe) -> Handler,
   repaired: [Text] = [],
 ) -> Queue fails ResumeError uses Clock {
-  saved = Record.decode(record)
+  Queue.from_record(Record.decode(record), fixture, revised, handler_for, repaired)
+}
+
+fn Queue.from_record(
+  saved: Record,
+  fixture: Fixture,
+  revised: Revision,
+  handler_for: fn(AffectedProbe) -> Handler,
+  repaired: [Text],
+) -> Queue fails ResumeError uses Clock {
+  spec tolerance = saved.tolerance
+
+  claim fails == repaired.any(name => not fixture.is_affected(name, revised, tolerance))
+  claim if succeeds {
+    result.tolerance == tolerance and result.schedule.retry == saved.retry()
+  }
+
+  // The record has no say in which probes are queued.
+  claim if succeeds {
+    every name: Text {
+      result.report().any(recheck => recheck.probe == name)
+        == fixture.is_affected(name, revised, tolerance)
+    }
+  }
+
+  claim if succeeds {
+    every stored in result.handlers {
+      fixture.lists_its_changed_pads(stored.made_for, revised, tolerance)
+    }
+  }
+
+  claim StoredHandler.new.calls.size == if succeeds { result.report().size } else { 0 }
+  claim StoredHandler.call never called
+
+  // Each line is carried over or starts afresh, by the rule, and its wait counts from now.
+  claim if succeeds {
+    last timing.now returned now and every position, recheck in result.report() {
+      any line: Line {
+        saved.resumes_as(line, recheck.probe, fixture, revised, repaired.has(recheck.probe))
+          and line.shows(recheck)
+          and identical(line.pads, result.footprints[position])
+          and result.schedule.is_due_at(position, now + line.wait)
+      }
+    }
+  }
+
   probes = fixture.affected_by(revised, saved.tolerance)
   queued = Set.of(probes.map(probe => probe.name))
   if repaired.first_where(name => not queued.has(name)) is some(name) { fail :not_queued(name) }
 
   repairs = Set.of(repaired)
-  var standings = List<Standing>(), footprints = List<Footprint>()
-  for probe in probes {
-    pads = footprint.of(fixture, probe.name, revised)
-    line = saved.resumed_line(probe.name, pads, repairs.has(probe.name))
-    standings.push(line.standing(probe.name))
-    footprints.push(take line.pads)
-  }
+  lines =
+    probes.map(probe => saved.resumed_line(probe.name, fixture, revised, repairs.has(probe.name)))
+  standings = List.filled_by(probes.size, at => lines[at].standing(probes[at].name))
+  footprints = lines.map(line => line.pads)
 
   // The clock is read last, so that the time that all this takes doesn't come out of a wait.
   handlers = probes.map(probe => StoredHandler(probe, handler_for))
@@ -137,6 +182,15 @@ pub fn Queue.resume(
 pub fn Queue.save(self) -> Text uses Clock { @record_at(timing.now()).encode() }
 
 fn Queue.record_at(self, now: MonotonicTime) -> Record {
+  claim result.tolerance == @tolerance and result.retry() == @schedule.retry
+  claim every name, _ in result.lines { @report().any(recheck => recheck.probe == name) }
+  claim every position, recheck in @report() {
+    result.lines.get(recheck.probe) is some(line)
+      and line.shows(recheck)
+      and identical(line.pads, @footprints[position])
+      and @schedule.is_due_at(position, now + line.wait)
+  }
+
   var lines = Map<Text, Line>()
   for position, standing in @schedule.standings(now) {
     lines[standing.recheck.probe] = Line(standing, @footprints[position])
@@ -163,6 +217,7 @@ pub fn Queue.run(edit self, time_limit: Duration = forever) uses Clock, tasks {
   // No probe joins or leaves the report, and one that has passed or failed stays as it was.
   claim follows_from(old @schedule.rechecks, @schedule.rechecks)
   claim @schedule.retry == old @schedule.retry
+  claim @tolerance == old @tolerance and identical(@footprints, old @footprints)
 
   // Only `attempt` calls a handler, so the claims about its calls cover them all.
   claim never uses StoredHandler.call except [Queue.attempt]

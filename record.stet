@@ -4,10 +4,11 @@ import crc
 import json { Json }
 import time { Seconds }
 
+import ./fixture { Fixture }
 import ./footprint { Footprint }
 import ./outcome { Fault, Outcome, Recheck }
 import ./retry { Count, Retry }
-import ./revision { Tolerance }
+import ./revision { Revision, Tolerance }
 import ./schedule { Standing }
 
 const marker = "recheck-record "
@@ -76,8 +77,20 @@ pub fn Record.retry(self) -> Retry {
   Retry { first_delay: @first_delay, max_delay: @max_delay, max_attempts: @max_attempts }
 }
 
-// Returns the line that a queued probe resumes with, if its pads are now `pads`.
-pub fn Record.resumed_line(self, probe: Str, take pads: Footprint, is_repaired: Bool) -> Line {
+// Returns the line that a queued probe resumes with.
+pub fn Record.resumed_line(
+  self,
+  probe: Str,
+  fixture: Fixture,
+  revised: Revision,
+  is_repaired: Bool,
+) -> Line {
+  proved require fixture.has_probe(probe)
+
+  claim @resumes_as(result, probe, fixture, revised, is_repaired)
+  claim result.is_possible(@retry().max_attempts)
+
+  pads = footprint.of(fixture, probe, revised)
   if not is_repaired
       and @lines.get(probe) is some(line)
       and footprint.is_unchanged(line.pads, pads, @tolerance) {
@@ -105,3 +118,40 @@ fn unsealed(text: Str) -> Str fails ResumeError {
 
 // The size shows any cut, and the checksum shows any changed character that leaves the size alone.
 fn seal_of(body: Str) -> Text { "{body.size}:{crc.crc64(0, body).hex(16)}" }
+
+pub spec fn Line.shows(self, recheck: Recheck) -> Bool {
+  @outcome == recheck.outcome
+    and @attempts == recheck.attempts
+    and @last_fault == recheck.last_fault
+}
+
+// The rule for resuming: a probe's line is carried over exactly, or else it starts afresh.
+pub spec fn Record.resumes_as(
+  self,
+  line: Line,
+  probe: Str,
+  fixture: Fixture,
+  revised: Revision,
+  is_repaired: Bool,
+) -> Bool {
+  is_on_this_revision = footprint.describes(line.pads, fixture, probe, revised)
+  if not is_repaired
+      and @lines.get(probe) is some(saved)
+      and footprint.still_fits(saved.pads, fixture, probe, revised, @tolerance) {
+    line.outcome == saved.outcome
+      and line.attempts == saved.attempts
+      and line.last_fault == saved.last_fault
+      and line.wait == saved.wait
+      and if saved.outcome == :pending {
+        is_on_this_revision
+      } else {
+        identical(line.pads, saved.pads)
+      }
+  } else {
+    line.outcome == :pending
+      and line.attempts == 0
+      and line.last_fault is none
+      and line.wait == 0s
+      and is_on_this_revision
+  }
+}

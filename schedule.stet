@@ -45,8 +45,21 @@ pub fn Schedule.new(probes: [Text], retry: Retry, now: MonotonicTime) -> Schedul
 pub fn Schedule.resume(standings: [Standing], retry: Retry, now: MonotonicTime) -> Schedule {
   proved require every standing in standings { is_within_limit(standing.recheck, retry) }
 
+  claim result.retry == retry and result.rechecks.size == standings.size
+  claim every position, standing in standings { result.rechecks[position] == standing.recheck }
+  claim every turn in result.turns.items() { turn.due == now + standings[turn.position].wait }
+
   var turns = Heap<Turn>()
   for position, standing in standings {
+    invariant every turn in turns.items() {
+      turn.position < position and turn.due == now + standings[turn.position].wait
+    }
+
+    invariant every done in 0..position {
+      turns.items().count(turn => turn.position == done)
+        == Int(standings[done].recheck.outcome == :pending)
+    }
+
     if standing.recheck.outcome == :pending {
       turns.push(Turn { position, due: now + standing.wait }, comes_first)
     }
@@ -64,6 +77,10 @@ pub fn untried(probe: Str) -> Standing {
 
 // Returns how each probe stands now, in the order of `rechecks`.
 pub fn Schedule.standings(self, now: MonotonicTime) -> List<Standing> {
+  claim result.size == @rechecks.size
+  claim every position, standing in result { standing.recheck == @rechecks[position] }
+  claim every turn in @turns.items() { result[turn.position].wait == turn.due - now }
+
   var standings = @rechecks.map(recheck => Standing { recheck, wait: 0s })
   for turn in @turns.unordered() { standings[turn.position].wait = turn.due - now }
   standings
