@@ -14,7 +14,7 @@ import ./outcome
 import ./record { Line, Record }
 import ./retry
 import ./revision
-import ./schedule { Schedule, Standing }
+import ./schedule { Schedule }
 import ./timing
 
 pub type Pad = revision.Pad
@@ -85,6 +85,8 @@ pub fn Queue.new(
     footprint.describes(result.footprints[position], fixture, recheck.probe, revised)
   }
 
+  claim result.is_for(fixture, revised)
+
   // The first attempts are due at once.
   claim before Schedule.new(_, _, due) { timing.now returned due }
 
@@ -116,6 +118,11 @@ pub fn Queue.resume(
   handler_for: fn(AffectedProbe) -> Handler,
   repaired: [Text] = [],
 ) -> Queue fails ResumeError uses Clock {
+  // A text that's refused never becomes a queue.
+  claim before Queue.from_record(saved, _, _, _, _) {
+    last Record.decode returned decoded and identical(decoded, saved)
+  }
+
   Queue.from_record(Record.decode(record), fixture, revised, handler_for, repaired)
 }
 
@@ -162,6 +169,19 @@ fn Queue.from_record(
     }
   }
 
+  // A probe only counts as passed or failed if it did so on these pads, and they haven't changed.
+  claim if succeeds {
+    every recheck in result.report() {
+      recheck.outcome == :pending
+        or (saved.lines.get(recheck.probe) is some(line)
+          and line.outcome == recheck.outcome
+          and not repaired.has(recheck.probe)
+          and footprint.still_fits(line.pads, fixture, recheck.probe, revised, tolerance))
+    }
+  }
+
+  claim if succeeds { result.is_for(fixture, revised) }
+
   probes = fixture.affected_by(revised, saved.tolerance)
   queued = Set.of(probes.map(probe => probe.name))
   if repaired.first_where(name => not queued.has(name)) is some(name) { fail :not_queued(name) }
@@ -179,7 +199,11 @@ fn Queue.from_record(
 }
 
 // Returns the queue's progress as one line of text, for `resume` to carry on from.
-pub fn Queue.save(self) -> Text uses Clock { @record_at(timing.now()).encode() }
+pub fn Queue.save(self) -> Text uses Clock {
+  claim before Queue.record_at(_, now) { timing.now returned now }
+
+  @record_at(timing.now()).encode()
+}
 
 fn Queue.record_at(self, now: MonotonicTime) -> Record {
   claim result.tolerance == @tolerance and result.retry() == @schedule.retry
@@ -366,6 +390,31 @@ fn Queue.attempt(self, position: Size) -> Fault? {
 
   @handlers[position].call(proof_only(@report()[position].probe)) catch fault { return fault }
   none
+}
+
+// No line's pads differ from those of this fixture and revision by more than the tolerance.
+spec fn Queue.is_for(self, fixture: Fixture, revised: Revision) -> Bool {
+  every position, recheck in @report() {
+    footprint.still_fits(@footprints[position], fixture, recheck.probe, revised, @tolerance)
+  }
+}
+
+// No work is lost by saving and resuming, if nothing was changed or repaired.
+internal proof fn an_unchanged_queue_keeps_its_lines(
+  queue: Queue,
+  fixture: Fixture,
+  revised: Revision,
+  now: MonotonicTime,
+  position: Size,
+  line: Line,
+) {
+  require queue.is_for(fixture, revised) and position < queue.report().size
+
+  spec recheck = queue.report()[position]
+
+  claim if queue.record_at(now).resumes_as(line, recheck.probe, fixture, revised, false) {
+    line.shows(recheck) and queue.schedule.is_due_at(position, now + line.wait)
+  }
 }
 
 spec fn follows_from(before: [Recheck], after: [Recheck]) -> Bool {

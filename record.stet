@@ -155,3 +155,10 @@ pub spec fn Record.resumes_as(
       and is_on_this_revision
   }
 }
+
+// The JSON loses nothing, whatever a name or a fault holds. The seal around it is only tested.
+pub fn the_json_reads_back(record: Record) -> Bool {
+  claim succeeds and result
+
+  json.decode_saved<Record>(json.encode(record)) == record
+}

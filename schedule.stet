@@ -201,3 +201,23 @@ spec fn is_within_limit(recheck: Recheck, retry: Retry) -> Bool {
     :failed => recheck.attempts == retry.max_attempts and recheck.last_fault is not none
   }
 }
+
+// However long a station is shut down, no wait is shortened and no probe overtakes another, unless
+// the clock would run out.
+pub proof fn resuming_keeps_every_turn(
+  schedule: Schedule,
+  saved_at: MonotonicTime,
+  resumed_at: MonotonicTime,
+) {
+  spec resumed = Schedule.resume(schedule.standings(saved_at), schedule.retry, resumed_at)
+
+  claim resumed.rechecks == schedule.rechecks
+  claim every was in schedule.turns.items() {
+    every turn in resumed.turns.items() {
+      if turn.position == was.position
+          and MonotonicTime.distant_past() < turn.due < MonotonicTime.distant_future() {
+        turn.due - resumed_at == was.due - saved_at
+      }
+    }
+  }
+}
