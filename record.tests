@@ -80,3 +80,9 @@ test "a good seal doesn't get an impossible record in" {
   expect body.contains(good)
   expect Record.decode(sealed(body.replace(good, bad))) fails :damaged
 }
+
+// saved/ keeps track of the JSON, but not of the marker or the seal.
+test "a record that the first release wrote still opens" {
+  text = `recheck-record 494:e974120fb802512c {"tolerance":50,"first_delay":1,"max_delay":30,"max_attempts":2,"lines":{"P1":{"outcome":"passed","attempts":1,"wait":0,"pads":{"G":{"built":{"x":1000,"y":0},"revised":{"x":1200,"y":-3}},"R":{"built":{"x":3000,"y":0}}}},"P2":{"outcome":"failed","attempts":2,"last_fault":{"poor_contact":900},"wait":0,"pads":{}},"P3":{"outcome":"pending","attempts":1,"last_fault":{"other":"é \"\n"},"wait":-1.5,"pads":{}},"P4":{"outcome":"pending","attempts":1,"last_fault":"busy","wait":0.000001,"pads":{}}}}`
+  expect Record.decode(text) == sample()
+}
