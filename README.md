@@ -1,5 +1,5 @@
 # recheck
-A Stet package for bed-of-nails test fixtures. It compares two board revisions' pads, queues a stored handler for each probe whose pad moved or was removed, and runs those handlers against the fixture. One that fails is retried after a delay that doubles up to a cap. Each queued probe is reported as passed, failed or pending.
+A Stet package for bed-of-nails test fixtures. It compares two board revisions' pads, queues a stored handler for each probe whose pad moved or was removed, and runs those handlers against the fixture. One that fails is retried after a delay that doubles up to a cap. Each queued probe is reported as passed, failed or pending. A recheck can be saved, and resumed after a repair or on a new revision.
 
 ## Using it
 Add it with `stet add DIR fixtures/recheck`, where DIR is this folder. Then put `may use Clock, tasks` below its entry in your package.stet, so that it can wait between attempts.
@@ -41,6 +41,8 @@ fn main() {
 | `queue.run(time_limit)` | Calls handlers, one at a time, until none is pending, the optional limit has passed or your task is canceled. Call it again to carry on. |
 | `queue.report()` | Gives each queued probe's `outcome`, `attempts` and `last_fault`. |
 | `queue.is_done()` | Says whether every probe has passed or failed. |
+| `queue.save()` | Returns the queue's progress as a record, which is one line of text for you to store. |
+| `Queue.resume(record, fixture, revised, handler_for, repaired)` | Makes a queue that carries on from a record. `repaired` is an optional list of probes' names. |
 
 - A handler fails with `:poor_contact(milliohms)`, `:busy` or `:other(reason)`. It has to fail if a wait is cut short before it has measured, since returning counts as a pass even after a cancel.
 - A deadline or a cancel, such as a watchdog's, interrupts a handler that's stuck in a wait. That attempt isn't counted. Its probe waits `first_delay` (or `max_delay`, if that's less), and the probes that were already due go ahead of it. So a handler that's slower than the deadline doesn't hold up the others, but its probe stays pending, and is pressed again after each wait, with no limit.
@@ -56,6 +58,61 @@ demo/main.stet does that with a pretend bench, and shows all three outcomes:
 
     stet build demo/main.stet -o tmp/demo && tmp/demo
 
+## Saving and resuming
+```stet
+import fixtures/recheck { AffectedProbe, Fault, Fixture, Pad, Queue, Retry, Revision }
+import io
+
+// This stands in for your fixture, on which one probe may be worn out.
+fn check_contact(probe: AffectedProbe, worn: Str) fails Fault {
+  if probe.name == worn { fail :poor_contact(900) }
+}
+
+fn main() {
+  revision_a = Revision([Pad { name: "VCC", x: 0, y: 0 }, Pad { name: "GND", x: 2540, y: 0 }])
+  revision_b = Revision([Pad { name: "VCC", x: 0, y: 200 }, Pad { name: "GND", x: 2540, y: 200 }])
+
+  var fixture = Fixture(revision_a)
+  fixture.add_probe("P1", ["VCC"])
+  fixture.add_probe("P2", ["GND"])
+
+  // Run, and save.
+  recheck.session(() => {
+    retry = Retry { max_attempts: 1 }
+    var queue = Queue(fixture, revision_b, 50, probe => () => check_contact(probe, "P2"), retry)
+    queue.run()
+    Console.print("{queue.report()[1].outcome.name}")  // failed
+    io.save("recheck.txt", queue.save())
+  })
+
+  // P2 has been replaced. This could be another program, on another day.
+  record = io.read_text("recheck.txt")
+  recheck.session(() => {
+    var queue =
+      Queue.resume(record, fixture, revision_b, probe => () => check_contact(probe, ""), ["P2"])
+    Console.print("{queue.report()[0]}")  // P1: passed after 1 attempt
+    Console.print("{queue.report()[1]}")  // P2: pending after 0 attempts
+    queue.run()
+    Console.print("{queue.report()[1]}")  // P2: passed after 1 attempt
+    io.save("recheck.txt", queue.save())
+  })
+}
+```
+
+A resumed queue has the saved tolerance and retry settings, and the probes that a new queue on that fixture and revision would have. The record's other probes are dropped. A probe keeps its line of the report if all of these are true, and otherwise starts afresh:
+- The record has a probe of that name on the same pads, in any order, and those are at exactly the same places on the fixture's own board.
+- None of those pads has moved, gone or come back since the revision on which the probe passed or failed, however many resumes ago. For a pending probe, that's the revision of the queue that was saved.
+- It isn't named in `repaired`.
+
+For a pending probe that keeps its line, no time passes between saving and resuming. It waits out the rest of its wait, and if it was already due, it keeps its place.
+
+`resume` fails with a `ResumeError`: `:not_a_record`, `:damaged` for a record that was cut short or changed, or `:not_queued(name)` for the first repaired probe that isn't queued. White space at the end of a record is ignored.
+
+- **A record can't tell two identical fixtures apart.** Resumed on a twin, it reports passes for probes that were never pressed. So keep a record for each physical fixture.
+- **A record knows nothing of runs made after it was saved.** Resuming an old one presses those probes again, and brings back passes from before a later repair. So save after each run, and keep only the latest record.
+- A record's checksum catches accidents, but not someone who sets out to forge one.
+- `save` works in a task that has been canceled, but `io.save` doesn't. There, store the record inside `as_cleanup`.
+
 ## What's proved
 - A pad counts as moved exactly when it's in both revisions and its x or y differs by more than the tolerance. Comparing in the other direction finds the same moved pads, and swaps the removed and the added.
 - A probe is queued, once, exactly when one of its pads moved or was removed. The `AffectedProbe` that's worked out for it lists just those pads.
@@ -67,21 +124,29 @@ demo/main.stet does that with a pretend bench, and shows all three outcomes:
 - After an interrupted attempt, the report is as it was, and that probe is due `first_delay` after the attempt ended, or `max_delay` if that's less. That puts it behind every probe that was already due. No other probe's turn changes, and a cancel that interrupts no attempt changes none.
 - `run` checks its time limit and for a cancel before each attempt, and starts none after either. It returns with a probe still pending only for one of those two reasons.
 - No probe joins or leaves the report, and each has one outcome. It's passed only if its last attempt gave no fault, and failed only after `max_attempts` attempts.
-- A pending probe always has exactly one attempt scheduled. One that has passed or failed is never attempted again, and its line of the report never changes.
+- A pending probe always has exactly one attempt scheduled. One that has passed or failed is never attempted again by that queue, and its line of the report never changes.
+- A record is made of the queue's settings, and each probe's line, pads and remaining wait. The JSON that holds those reads back exactly.
+- Whatever a record holds, a resumed queue has just the probes that its tolerance calls for, and no handler has been run. Once the record has been read, resuming fails exactly when a repaired probe isn't queued.
+- A line is carried over exactly when the three conditions above hold, and otherwise it's pending after 0 attempts and due at once. So a probe only counts as passed if the record says that it passed on the same pads, and none has moved, gone or come back. A line that has passed or failed keeps the places that its pads had then.
+- With nothing changed or repaired, every line is carried over, and each pending probe is due as long after resuming as it was after saving. That leaves out a turn at the end of the clock's range, some 18,000 years away.
 
 ### Where the proofs stop
 - The proofs about queues are checked with the handlers in this project. They assume that a handler, or `handler_for`, doesn't itself make or run a queue. A handler that does is only tested.
 - They can't tell one function from another. So it's only tested that `handler_for` is called once with each `AffectedProbe`, and that what it returns is the handler that's stored.
 - They don't see inside five one-line functions, which are only tested. In handler.stet, `ask_for_handler` and `StoredHandler.call` make the calls of your code. In timing.stet, `sleep`, `is_canceled` and `may_carry_on` call Stet's `tasks`.
+- The proofs about saving and resuming meet at the record's contents. That `save` and `resume` pass those through the text, and that `resume` passes on its other arguments, is only tested.
 - They say what's true when `run` returns, and not that it ever does.
 
 ## What's only tested
 - That `run` comes to an end, and that each attempt starts as soon as it may. tests/timeline.tests compares every start with a plain model, through generated time limits and cancels.
 - That over several interrupted runs, each probe is tried once before any is tried again, whichever of them hang. The proofs are about one run at a time.
 - That every probe settles with a meter that loses calls and replies, that a cancel gets through between handlers that never wait, and that a handler's panic reaches the caller.
+- That a record is refused if it's cut short or any one character is changed, which error is given, and that a resumed report is in the order of a new one.
+- Chains of saves and resumes. tests/revisions.tests compares them with a plain model through generated revisions, rewirings and repairs, and tests/timeline.tests shuts the station down between runs.
 - The defaults: the three values of `Retry`, and that `run` has no time limit.
 - That probes are reported in the order they were added, that an `AffectedProbe` lists each pad once and in order, and the wording of reports and errors.
-- A fixture of 300,000 probes (bench/large.stet), which takes about a second. An unoptimized build, such as `stet run` makes, is far slower on very large boards, because std's `IdMap` is: about 1 s for 15,000 probes, and four times that for twice as many.
+- A fixture of 300,000 probes (bench/large.stet), which takes about a second, and running, saving and resuming that many (bench/resume.stet), which takes two or three. An unoptimized build, such as `stet run` makes, is far slower on very large boards, because std's `IdMap` is: about 1 s for 15,000 probes, and four times that for twice as many.
 
 ## What's checked at run time
 - The ranges of a `Tolerance`, a `Delay` and a `Count`, wherever the compiler can't prove them of your values.
+- A record's size and checksum, and that its settings and lines are possible ones, each time that it's resumed.
