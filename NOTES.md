@@ -1,5 +1,9 @@
 # Notes
 
+## Open questions
+- Should a request to go first override rules 8 and 11? The ticket says "at the first opportunity" and names neither, so both still hold. A requested probe waits out its delay, and one that was interrupted also stays behind the probes that were already due. Resuming with it named as repaired lifts both.
+- A record from before there were requests doesn't say which probes were interrupted. To keep rule 11, each of its pending probes counts as interrupted until its next attempt, unless its wait is too long for that. So a request can't take it past a probe that fell due at least an interruption's wait before it. Is that too careful?
+
 ## Rules that must always hold
 1. A pad counts as moved exactly when its x or its y differs by more than the tolerance.
 2. Comparing two revisions gives the same answer in either direction.
@@ -15,6 +19,8 @@
 12. A pass is carried over only for the same probe on the same pads, none of which has moved, gone or come back since it passed.
 13. Saving and then resuming, with nothing changed or repaired, keeps every line of the report and the order of turns, and shortens no wait.
 14. A record never changes which probes are queued, and a damaged one is refused.
+15. A request to go first changes no line of the report, and gives no probe an extra attempt.
+16. Making a request leaves the other probes in the same order among themselves.
 
 ## Other rules
 - Pads and probes are matched by their exact names, including case. A renamed pad counts as removed and added, so its probes are queued.
@@ -22,7 +28,7 @@
 - The two directions of a comparison give equal sets, but may list them in different orders.
 - A fixture is always compared from the revision that it was built for, so small shifts over several revisions add up.
 - A probe may have several pads or none, and probes may share a pad. A pad that's named twice for one probe counts once.
-- Probes are reported, and first tried, in the order they were added. Retries go in the order they fall due, and ties in the order added.
+- Probes are reported in the order they were added. Unless they're requested, they're first tried in that order, and retries go in the order they fall due, with ties in the order added.
 - A probe whose pad was removed runs its handler like any other, and the handler decides what passing means.
 - The limit on retries is both a cap on the delay and a number of attempts.
 - A busy fixture uses up an attempt, just as poor contact does.
@@ -35,12 +41,17 @@
 - A cancel that comes between attempts, or during a wait for one, changes no probe's turn.
 - A handler that returns after a cancel has passed.
 - A handler that panics isn't retried. The panic reaches the caller.
+- A pending probe can be requested, by its exact name, to go first. That runs no handler. It's refused if no such probe is queued, or it has passed or failed, and then nothing changes.
+- Each attempt goes to the latest request whose probe may start, by rules 8 and 11. A requested probe that may not start yet keeps its request, and holds up no other probe, not even one that was requested earlier.
+- For rule 11, a probe was already due if it fell due no later than the end of the interrupted attempt.
+- A request is used up by its probe's next attempt, even one that's interrupted, and by nothing else. Asking again makes it the latest, and it's still good for one attempt.
 - Saving changes nothing, and a record gives back names and faults exactly.
 - A resumed queue has the saved tolerance and retry settings. It queues the probes that a new queue would, in the same order, and tells their handlers the same. The record's other probes are dropped, so one that's queued again later starts afresh.
 - A line is carried over exactly when the record has that probe on the same pads, in any order and at exactly the same places on the fixture's own board, none of them has moved, gone or come back since the line's revision, and the probe isn't named as repaired.
 - A line's revision is the one on which it passed or failed, however many resumes ago. A pending line's is that of the queue that was saved.
 - Any other queued probe starts afresh: pending after 0 attempts, with no last fault, and due at the moment of resuming. Its next attempt is a first one, so a wait from before doesn't apply to it.
 - For a pending probe that's carried over, no time passes between saving and resuming. It keeps what was left of its wait, its doubling, and its place among those that were already due. Ties go in the order added to the fixture that's given on resuming.
+- Requests are saved, and keep their order. One stands on resuming if its probe is still queued, even if that starts afresh.
 - The moment of resuming comes after `handler_for` has been called for every probe, so the time that resuming takes shortens no wait.
 - Resuming refuses a bad record before it looks at the repaired names, and then the first of those that isn't queued. A refusal doesn't call `handler_for`.
 - A record is one line of text. White space that's added at its end is ignored.
