@@ -262,14 +262,14 @@ pub fn Queue.run(edit self, time_limit: Duration = forever) uses Clock, tasks {
   claim @schedule.total_attempts() == (old @schedule).total_attempts() + Schedule.record.calls.size
 
   // What's recorded is what the last attempt gave, and it's recorded for the probe that was tried.
-  claim before Schedule.record(standing, fault, _) {
+  claim before Schedule.record(_, turn, fault, _) {
     last Queue.attempt(_, position) returned answer
       and answer == fault
-      and standing.next()?.position == position
+      and turn.position == position
   }
 
   // No attempt is counted twice, so a probe isn't given up on early.
-  claim before Schedule.record(_, _, _) {
+  claim before Schedule.record(_, _, _, _) {
     Queue.attempt.calls.size == Schedule.record.calls.size + 1
   }
 
@@ -299,14 +299,14 @@ pub fn Queue.run(edit self, time_limit: Duration = forever) uses Clock, tasks {
   }
 
   // A delay counts from the end of the attempt.
-  claim before Schedule.record(_, _, ended) {
+  claim before Schedule.record(_, _, _, ended) {
     last timing.now returned now
       and now == ended
       and after Queue.attempt returned _ { timing.now called }
   }
 
   // A fault is only counted if the task still wasn't canceled when the handler ended.
-  claim before Schedule.record(_, fault, _) {
+  claim before Schedule.record(_, _, fault, _) {
     fault is none
       or (last timing.is_canceled returned false
         and after Queue.attempt returned _ { timing.is_canceled called })
@@ -330,9 +330,9 @@ pub fn Queue.run(edit self, time_limit: Duration = forever) uses Clock, tasks {
 
   // Only an interrupted attempt is put off, and only once. So a cancel that comes between attempts,
   // or during a wait for one, changes no probe's turn.
-  claim before Schedule.postpone(standing, _) {
+  claim before Schedule.postpone(_, turn, _) {
     last Queue.attempt(_, position) returned some(_)
-      and standing.next()?.position == position
+      and turn.position == position
       and Queue.attempt.calls.size == Schedule.record.calls.size + 1
       and last timing.is_canceled returned true
       and Schedule.postpone never called
@@ -367,11 +367,11 @@ pub fn Queue.run(edit self, time_limit: Duration = forever) uses Clock, tasks {
 
     // A cancel breaks the handler's waits, so this fault may say nothing about the probe.
     if fault is not none and timing.is_canceled() {
-      @schedule.postpone(timing.now())
+      @schedule.postpone(turn, timing.now())
       return
     }
 
-    @schedule.record(fault, timing.now())
+    @schedule.record(turn, fault, timing.now())
   }
 }
 

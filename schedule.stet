@@ -106,12 +106,11 @@ pub fn Schedule.next(self) -> Turn? {
   first
 }
 
-// Records an attempt for the turn that `next` returns. It ended at `now`, with a fault if it
-// failed.
-pub fn Schedule.record(edit self, fault: Fault?, now: MonotonicTime) {
-  proved require @next() is not none
+// Records the attempt for this turn. It ended at `now`, with a fault if it failed.
+pub fn Schedule.record(edit self, taken: Turn, fault: Fault?, now: MonotonicTime) {
+  proved require @has_turn(taken)
 
-  spec position = (old @turns).items()[0].position
+  spec position = taken.position
   spec before = (old @rechecks)[position]
 
   claim @retry == old @retry and @rechecks.size == old @rechecks.size
@@ -134,11 +133,8 @@ pub fn Schedule.record(edit self, fault: Fault?, now: MonotonicTime) {
     }
   }
 
-  turn = @turns.pop(comes_first) else panic("an attempt was recorded with no turn to take")
-  prove (old @turns).items().count(other => other.position == position) == 1
-  prove @turns.items().count(other => other.position == position) == 0
-  prove every other in @turns.items() { other.position != position }
-  edit recheck = @rechecks[turn.position]
+  remove_turn(edit @turns, taken)
+  edit recheck = @rechecks[taken.position]
   recheck.attempts += 1
   if fault is none {
     recheck.outcome = :passed
@@ -151,14 +147,14 @@ pub fn Schedule.record(edit self, fault: Fault?, now: MonotonicTime) {
     return
   }
 
-  @turns.push(Turn { ..turn, due: now + @retry.delay_after(recheck.attempts) }, comes_first)
+  @turns.push(Turn { ..taken, due: now + @retry.delay_after(recheck.attempts) }, comes_first)
 }
 
-// Puts off the turn that `next` returns, whose attempt was interrupted and ended at `now`.
-pub fn Schedule.postpone(edit self, now: MonotonicTime) {
-  proved require @next() is not none
+// Puts off this turn, whose attempt was interrupted and ended at `now`.
+pub fn Schedule.postpone(edit self, taken: Turn, now: MonotonicTime) {
+  proved require @has_turn(taken)
 
-  spec position = (old @turns).items()[0].position
+  spec position = taken.position
 
   // The report stays as it was, and so does the doubling, which goes by its count of attempts.
   claim @retry == old @retry and @rechecks == old @rechecks
@@ -176,16 +172,24 @@ pub fn Schedule.postpone(edit self, now: MonotonicTime) {
     }
   }
 
-  turn = @turns.pop(comes_first) else panic("an attempt was interrupted with no turn to take")
-  prove (old @turns).items().count(other => other.position == position) == 1
-  prove @turns.items().count(other => other.position == position) == 0
-  prove every other in @turns.items() { other.position != position }
-  @turns.push(Turn { ..turn, due: now + @retry.delay_after(1) }, comes_first)
+  remove_turn(edit @turns, taken)
+  @turns.push(Turn { ..taken, due: now + @retry.delay_after(1) }, comes_first)
+}
+
+// The earliest turn is quick to remove, and any other takes a pass over them all.
+fn remove_turn(edit turns: Heap<Turn>, taken: Turn) {
+  if turns.peek() == taken {
+    turns.pop(comes_first)
+  } else {
+    turns.retain(turn => turn != taken, comes_first)
+  }
 }
 
 fn comes_first(a: Turn, b: Turn) -> Bool {
   a.due < b.due or (a.due == b.due and a.position < b.position)
 }
+
+pub spec fn Schedule.has_turn(self, turn: Turn) -> Bool { @turns.items().has(turn) }
 
 pub spec fn Schedule.is_due_at(self, position: Int, time: MonotonicTime) -> Bool {
   every turn in @turns.items() { turn.position != position or turn.due == time }
