@@ -35,6 +35,7 @@ pub type Fault = outcome.Fault
 pub type Outcome = outcome.Outcome
 pub type Recheck = outcome.Recheck
 
+pub type RequestError = schedule.RequestError
 pub type ResumeError = record.ResumeError
 
 // Rechecks one probe, and returns if it passed. It may use its writer's ports, and wait.
@@ -233,6 +234,10 @@ pub fn Queue.is_done(self) -> Bool {
   @schedule.next() is none
 }
 
+// Asks for a pending probe's next attempt to go ahead of the others, even those that were asked for
+// earlier. It doesn't shorten a wait, and it runs no handler.
+pub fn Queue.request_first(edit self, probe: Str) fails RequestError { @schedule.request(probe) }
+
 // Calls the handlers one at a time, and sleeps when none is due. It returns once no probe is
 // pending, the time limit has passed or its task is canceled, and a later call carries on from
 // there. The time limit doesn't interrupt a handler, which may be in the middle of moving the
@@ -355,14 +360,15 @@ pub fn Queue.run(edit self, time_limit: Duration = forever) uses Clock, tasks {
     or timing.is_canceled returned true
 
   deadline = timing.now() + time_limit
-  while @schedule.next() is some(turn) and timing.may_carry_on() {
+  while @schedule.next() is some(earliest) and timing.may_carry_on() {
     now = timing.now()
     if now >= deadline { return }
-    if now < turn.due {
-      timing.sleep(min(turn.due, deadline) - now)
+    if now < earliest.due {
+      timing.sleep(min(earliest.due, deadline) - now)
       continue
     }
 
+    turn = @schedule.requested_turn(now) else earliest
     fault = @attempt(turn.position)
 
     // A cancel breaks the handler's waits, so this fault may say nothing about the probe.

@@ -11,10 +11,25 @@ pub data Turn { position: Size, due: MonotonicTime }
 // negative once it's overdue, so that it keeps its place. Otherwise `wait` is zero.
 pub data Standing { recheck: Recheck, wait: Duration }
 
+// Why a probe can't be asked to go first. Each case holds the name that was given.
+pub type RequestError = not_queued(Text) | already_passed(Text) | already_failed(Text)
+
+RequestError is Shown {
+  fn text(self) -> Text {
+    match self {
+      :not_queued(probe) => "no probe named {probe} is queued"
+      :already_passed(probe) => "the probe {probe} has already passed"
+      :already_failed(probe) => "the probe {probe} has already failed"
+    }
+  }
+}
+
 pub type Schedule {
   pub readonly retry: Retry,
   pub readonly rechecks: List<Recheck>,
   turns: Heap<Turn>,
+  // Those of the turns that were asked to go first. The latest request is last.
+  requests: List<Turn>,
 }
   // A pending probe has exactly one turn coming, and a probe that has passed or failed has none.
   claim every turn in @turns.items() { turn.position < @rechecks.size }
@@ -65,7 +80,7 @@ pub fn Schedule.resume(standings: [Standing], retry: Retry, now: MonotonicTime) 
     }
   }
 
-  Schedule { retry, rechecks: standings.map(standing => standing.recheck), turns }
+  Schedule { retry, rechecks: standings.map(standing => standing.recheck), turns, requests: [] }
 }
 
 pub fn untried(probe: Str) -> Standing {
@@ -106,6 +121,26 @@ pub fn Schedule.next(self) -> Turn? {
   first
 }
 
+// Returns the latest of the requested turns that may start now.
+pub fn Schedule.requested_turn(self, now: MonotonicTime) -> Turn? {
+  @requests.last_where(turn => turn.due <= now)
+}
+
+// Asks for this probe's coming turn to go first. It doesn't change when that's due.
+pub fn Schedule.request(edit self, probe: Str) fails RequestError {
+  position = @rechecks.find_where(recheck => recheck.probe == probe) else fail :not_queued(probe)
+  match @rechecks[position].outcome {
+    :passed => fail :already_passed(probe)
+    :failed => fail :already_failed(probe)
+    :pending => {}
+  }
+
+  requested = @turns.unordered().first_where(turn => turn.position == position)
+    else panic("a pending probe has a turn")
+  @requests.retain(turn => turn != requested)
+  @requests.push(requested)
+}
+
 // Records the attempt for this turn. It ended at `now`, with a fault if it failed.
 pub fn Schedule.record(edit self, taken: Turn, fault: Fault?, now: MonotonicTime) {
   proved require @has_turn(taken)
@@ -133,7 +168,7 @@ pub fn Schedule.record(edit self, taken: Turn, fault: Fault?, now: MonotonicTime
     }
   }
 
-  remove_turn(edit @turns, taken)
+  remove_turn(edit @turns, edit @requests, taken)
   edit recheck = @rechecks[taken.position]
   recheck.attempts += 1
   if fault is none {
@@ -172,12 +207,14 @@ pub fn Schedule.postpone(edit self, taken: Turn, now: MonotonicTime) {
     }
   }
 
-  remove_turn(edit @turns, taken)
+  remove_turn(edit @turns, edit @requests, taken)
   @turns.push(Turn { ..taken, due: now + @retry.delay_after(1) }, comes_first)
 }
 
-// The earliest turn is quick to remove, and any other takes a pass over them all.
-fn remove_turn(edit turns: Heap<Turn>, taken: Turn) {
+// Removes a turn, and uses up any request for it. The earliest turn is quick to remove, and any
+// other takes a pass over them all.
+fn remove_turn(edit turns: Heap<Turn>, edit requests: List<Turn>, taken: Turn) {
+  requests.retain(turn => turn != taken)
   if turns.peek() == taken {
     turns.pop(comes_first)
   } else {

@@ -1,0 +1,209 @@
+// Asking for a probe to go first.
+
+import recheck { Fault, Fixture, Pad, Queue, RequestError, Retry, Revision }
+import sim
+import tasks
+
+type Reading = good | poor | hangs
+
+data Press { probe: Text, at: Duration }
+
+port Bench {
+  press(probe: Str) -> Reading
+}
+
+// Gives each probe its scripted readings in order, and good ones after those.
+shared type FakeBench {
+  opened: MonotonicTime,
+  scripts: Map<Text, List<Reading>> = Map(),
+  log: List<Press> = [],
+}
+
+FakeBench is Bench {
+  fn press(edit self, probe: Str) -> Reading {
+    earlier = @log.count(press => press.probe == probe)
+    @log.push(Press { probe, at: Clock.monotonic() - @opened })
+    script = @scripts.get(probe) else return :good
+    script.get(earlier) else :good
+  }
+}
+
+fn FakeBench.will_read(edit self, probe: Str, script: [Reading]) { @scripts[probe] = script }
+
+with Bench = FakeBench { opened: Clock.monotonic() }
+
+fn check_contact(probe: Str, length: Duration) fails Fault {
+  reading = Bench.press(probe)
+  if tasks.sleep(if reading == :hangs { forever } else { length }) is not :woke { fail :busy }
+  if reading == :poor { fail :poor_contact(900) }
+}
+
+const pad_names: List<Text> = ["V", "G", "K", "R", "S"]
+
+// Returns the board with each pad but S shifted this far.
+fn board(shift: Int) -> Revision {
+  Revision(List.filled_by(5, n => {
+    Pad { name: pad_names[n], x: 1000 * n + if n < 4 { shift } else { 0 }, y: 0 }
+  }))
+}
+
+fn fixture() -> Fixture {
+  var built = Fixture(board(0))
+  for n, pad in pad_names { built.add_probe("P{n + 1}", [pad]) }
+  built
+}
+
+// Queues P1 to P4, whose handlers each take `length`.
+fn new_queue(length: Duration = 0s, retry: Retry = Retry {}) -> Queue {
+  sim.set_max_delay(0ms)
+  Queue(fixture(), board(200), 50, probe => () => check_contact(probe.name, length), retry)
+}
+
+fn order() -> Text { Bench.log.map(press => press.probe).join(" ") }
+
+fn presses() -> Text {
+  Bench.log.map(press => "{press.probe} at {press.at}").join(", ")
+}
+
+fn lines(queue: Queue) -> List<Text> { queue.report().map(line => "{line}") }
+
+test "a requested probe is pressed first, and keeps its place in the report" {
+  recheck.session(() => {
+    var queue = new_queue()
+    queue.request_first("P3")
+    expect presses() == ""
+    expect lines(queue) == List.filled_by(4, n => "P{n + 1}: pending after 0 attempts")
+    queue.run()
+    expect presses() == "P3 at 0s, P1 at 0s, P2 at 0s, P4 at 0s"
+    expect lines(queue) == List.filled_by(4, n => "P{n + 1}: passed after 1 attempt")
+  })
+}
+
+test "the latest request goes first" {
+  recheck.session(() => {
+    var queue = new_queue()
+    for probe in ["P4", "P2"] { queue.request_first(probe) }
+    queue.run()
+    expect order() == "P2 P4 P1 P3"
+  })
+}
+
+test "asking again makes a request the latest, and adds no attempt" {
+  recheck.session(() => {
+    var queue = new_queue()
+    for probe in ["P4", "P2", "P4"] { queue.request_first(probe) }
+    queue.run()
+    expect order() == "P4 P2 P1 P3"
+  })
+}
+
+test "a request is used up by an attempt that fails, however often it was made" {
+  Bench.will_read("P3", [:poor])
+  times = each(1, 2)
+  recheck.session(() => {
+    var queue = new_queue(0.6s)
+    for _ in 0..times { queue.request_first("P3") }
+    queue.run()
+    expect presses() == "P3 at 0s, P1 at 600ms, P2 at 1.2s, P4 at 1.8s, P3 at 2.4s"
+    expect lines(queue)[2]
+      == "P3: passed after 2 attempts (last fault: poor contact, 900 milliohms)"
+  })
+}
+
+test "a request is used up by an attempt that's interrupted" {
+  Bench.will_read("P3", [:hangs])
+  recheck.session(() => {
+    var queue = new_queue()
+    queue.request_first("P3")
+    _ = tasks.within(100ms, () => queue.run())
+    _ = tasks.sleep(5s)
+    queue.run()
+    expect order() == "P3 P1 P2 P4 P3"
+  })
+}
+
+test "a request outlasts a run that presses nothing" {
+  recheck.session(() => {
+    var queue = new_queue()
+    queue.request_first("P4")
+    if each(true, false) { queue.run(0s) } else { _ = tasks.within(0s, () => queue.run()) }
+    expect order() == ""
+    queue.run()
+    expect order() == "P4 P1 P2 P3"
+  })
+}
+
+// P1 has failed, P2 has passed, and P3 and P4 haven't been tried.
+fn half_run_queue() -> Queue {
+  Bench.will_read("P1", [:poor])
+  var queue = new_queue(0.6s, Retry { max_attempts: 1 })
+  queue.run(1s)
+  queue
+}
+
+test "a request for a probe that isn't pending is refused, and changes nothing" {
+  recheck.session(() => {
+    var queue = half_run_queue()
+    expect order() == "P1 P2"
+    record = queue.save()
+    expect queue.request_first("P1") fails RequestError.already_failed("P1")
+    expect queue.request_first("P2") fails RequestError.already_passed("P2")
+    for probe in ["P5", "P9", "p4", "P4 ", ""] {
+      expect queue.request_first(probe) fails RequestError.not_queued(probe)
+    }
+
+    expect queue.save() == record
+    queue.run()
+    expect order() == "P1 P2 P3 P4"
+  })
+}
+
+fn message(error: RequestError) -> Text { "{error}" }
+
+test message {
+  :not_queued("P9")     => "no probe named P9 is queued"
+  :already_passed("P2") => "the probe P2 has already passed"
+  :already_failed("P1") => "the probe P1 has already failed"
+}
+
+fn resume(record: Str, repaired: [Text] = [], length: Duration = 0s) -> Queue {
+  Queue.resume(
+    record,
+    fixture(),
+    board(200),
+    probe => () => check_contact(probe.name, length),
+    repaired,
+  )
+}
+
+test "a repaired probe goes first if it's requested after resuming, and otherwise last" {
+  is_requested = each(true, false)
+  recheck.session(() => {
+    var queue = resume(half_run_queue().save(), ["P1"])
+    if is_requested { queue.request_first("P1") }
+    queue.run()
+    expect order() == if is_requested { "P1 P2 P1 P3 P4" } else { "P1 P2 P3 P4 P1" }
+  })
+}
+
+test "a requested retry waits out its delay, holds nothing up, and then goes first" {
+  Bench.will_read("P1", [:poor])
+  recheck.session(() => {
+    var queue = new_queue(0.6s)
+    queue.run(1ms)
+    for probe in ["P4", "P1"] { queue.request_first(probe) }
+    queue.run()
+    expect presses() == "P1 at 0s, P4 at 600ms, P2 at 1.2s, P1 at 1.8s, P3 at 2.4s"
+  })
+}
+
+test "a request doesn't bring a retry forward even when nothing else is pending" {
+  Bench.will_read("P1", [:poor])
+  recheck.session(() => {
+    var queue = new_queue()
+    queue.run(1ms)
+    queue.request_first("P1")
+    queue.run()
+    expect presses() == "P1 at 0s, P2 at 0s, P3 at 0s, P4 at 0s, P1 at 1s"
+  })
+}
