@@ -4,8 +4,8 @@
 import ./outcome { Fault, Recheck }
 import ./retry { Retry }
 
-// The next attempt for the recheck at this position.
-pub data Turn { position: Size, due: MonotonicTime }
+// The next attempt for the recheck at this position, and whether its last one was interrupted.
+pub data Turn { position: Size, due: MonotonicTime, was_interrupted: Bool = false }
 
 // How one probe stands at some moment. If it's pending, `wait` is the time until it's due, which is
 // negative once it's overdue, so that it keeps its place. Otherwise `wait` is zero.
@@ -121,9 +121,14 @@ pub fn Schedule.next(self) -> Turn? {
   first
 }
 
-// Returns the latest of the requested turns that may start now.
+// Returns the latest of the requested turns that may start now. One that was interrupted may not
+// while a turn is left that was due when that attempt ended, which is one wait before its own.
 pub fn Schedule.requested_turn(self, now: MonotonicTime) -> Turn? {
-  @requests.last_where(turn => turn.due <= now)
+  earliest = try @turns.peek()
+  @requests.last_where(turn => {
+    turn.due <= now
+      and (not turn.was_interrupted or turn.due - earliest.due < @retry.delay_after(1))
+  })
 }
 
 // Asks for this probe's coming turn to go first. It doesn't change when that's due.
@@ -182,7 +187,8 @@ pub fn Schedule.record(edit self, taken: Turn, fault: Fault?, now: MonotonicTime
     return
   }
 
-  @turns.push(Turn { ..taken, due: now + @retry.delay_after(recheck.attempts) }, comes_first)
+  due = now + @retry.delay_after(recheck.attempts)
+  @turns.push(Turn { position: taken.position, due }, comes_first)
 }
 
 // Puts off this turn, whose attempt was interrupted and ended at `now`.
@@ -208,7 +214,8 @@ pub fn Schedule.postpone(edit self, taken: Turn, now: MonotonicTime) {
   }
 
   remove_turn(edit @turns, edit @requests, taken)
-  @turns.push(Turn { ..taken, due: now + @retry.delay_after(1) }, comes_first)
+  due = now + @retry.delay_after(1)
+  @turns.push(Turn { position: taken.position, due, was_interrupted: true }, comes_first)
 }
 
 // Removes a turn, and uses up any request for it. The earliest turn is quick to remove, and any

@@ -207,3 +207,50 @@ test "a request doesn't bring a retry forward even when nothing else is pending"
     expect presses() == "P1 at 0s, P2 at 0s, P3 at 0s, P4 at 0s, P1 at 1s"
   })
 }
+
+test "a stuck probe that's requested before every run doesn't hold up the others" {
+  Bench.will_read("P1", List.filled(9, Reading.hangs))
+  recheck.session(() => {
+    var queue = new_queue(retry: Retry { first_delay: 1ms })
+    for _ in 0..3 {
+      queue.request_first("P1")
+      _ = tasks.within(100ms, () => queue.run())
+      _ = tasks.sleep(1s)
+    }
+
+    expect order() == "P1 P2 P3 P4 P1 P1"
+  })
+}
+
+// P2 is interrupted at 300 ms, when P3 and P4 are due. P1's retry falls due after that, at 1.1 s.
+fn interrupted_queue() -> Queue {
+  Bench.will_read("P1", [:poor])
+  Bench.will_read("P2", [:hangs])
+  var queue = new_queue(100ms)
+  _ = tasks.within(300ms, () => queue.run())
+  queue
+}
+
+test "an interrupted probe that's requested passes just those that weren't already due" {
+  recheck.session(() => {
+    var queue = interrupted_queue()
+    _ = tasks.sleep(5s)
+    for probe in ["P4", "P2"] { queue.request_first(probe) }
+    queue.run()
+    expect order() == "P1 P2 P4 P3 P2 P1"
+  })
+}
+
+test "a probe that fell due just as the attempt was interrupted was already due" {
+  Bench.will_read("P1", [:poor])
+  Bench.will_read("P4", [:hangs])
+  cancel_after = each(999ms, 1s)
+  recheck.session(() => {
+    var queue = new_queue()
+    _ = tasks.within(cancel_after, () => queue.run())
+    _ = tasks.sleep(5s)
+    queue.request_first("P4")
+    queue.run()
+    expect order() == if cancel_after < 1s { "P1 P2 P3 P4 P4 P1" } else { "P1 P2 P3 P4 P1 P4" }
+  })
+}
