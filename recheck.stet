@@ -190,12 +190,13 @@ fn Queue.from_record(
   repairs = Set.of(repaired)
   lines =
     probes.map(probe => saved.resumed_line(probe.name, fixture, revised, repairs.has(probe.name)))
-  standings = List.filled_by(probes.size, at => lines[at].standing(probes[at].name))
+  retry = saved.retry()
+  standings = List.filled_by(probes.size, at => lines[at].standing(probes[at].name, retry))
   footprints = lines.map(line => line.pads)
 
   // The clock is read last, so that the time that all this takes doesn't come out of a wait.
   handlers = probes.map(probe => StoredHandler(probe, handler_for))
-  schedule = Schedule.resume(standings, saved.retry(), timing.now())
+  schedule = Schedule.resume(standings, retry, timing.now())
   Queue { schedule, handlers, tolerance: saved.tolerance, footprints }
 }
 

@@ -26,13 +26,16 @@ ResumeError is Shown {
   }
 }
 
-// One queued probe. `wait` is as in a Standing, and `pads` is for the line's own revision.
+// One queued probe, as in a Standing. `pads` is for the line's own revision. A record from before
+// there were requests has neither of the last two fields.
 pub data Line {
   outcome: Outcome,
   attempts: Int,
   last_fault: Fault?,
   wait: Seconds,
   pads: Footprint,
+  was_interrupted: Bool? = none,
+  request: Int? = none,
 }
 
 // Anyone can work out a seal, so the reader also tests what's inside one against these claims.
@@ -50,12 +53,16 @@ Record is Json { is_saved = true }
 
 pub fn Line.new(standing: Standing, pads: Footprint) -> Line {
   Recheck { outcome, attempts, last_fault, .. } = standing.recheck
-  Line { outcome, attempts, last_fault, wait: standing.wait, pads }
+  Standing { wait, was_interrupted, request, .. } = standing
+  Line { outcome, attempts, last_fault, wait, pads, was_interrupted, request }
 }
 
-pub fn Line.standing(self, probe: Str) -> Standing {
+pub fn Line.standing(self, probe: Str, retry: Retry) -> Standing {
   recheck = Recheck { probe, outcome: @outcome, attempts: @attempts, last_fault: @last_fault }
-  Standing { recheck, wait: @wait }
+
+  // Where the record doesn't say, a probe counts as interrupted unless its wait rules that out.
+  was_interrupted = @was_interrupted else (@wait <= retry.delay_after(1))
+  Standing { recheck, wait: @wait, was_interrupted, request: @request }
 }
 
 pub fn Line.is_possible(self, max_attempts: Int) -> Bool {
@@ -98,7 +105,8 @@ pub fn Record.resumed_line(
     return if line.outcome == :pending { Line { ..line, pads } } else { line }
   }
 
-  Line(schedule.untried(probe), pads)
+  // A request stands until the probe's next attempt, even if that's now a first one.
+  Line { ..Line(schedule.untried(probe), pads), request: @lines.get(probe)?.request }
 }
 
 pub fn Record.encode(self) -> Text { sealed(json.encode(self)) }

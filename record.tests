@@ -32,13 +32,15 @@ test "a record reads back, with or without white space at its end" {
   expect Record.decode(sample().encode() + each("", "\n", "\r\n", " \t ")) == sample()
 }
 
-test "names, faults, waits and places come back exactly" (
+test "names, faults, waits, places and requests come back exactly" (
   name: Text,
   last_fault: Fault?,
   wait: Duration,
   pads: Footprint,
+  was_interrupted: Bool?,
+  request: Int?,
 ) {
-  line = Line { outcome: :pending, attempts: 1, last_fault, wait, pads }
+  line = Line { outcome: :pending, attempts: 1, last_fault, wait, pads, was_interrupted, request }
   record = Record { ..sample(), lines: Map.of_pairs([(name, line)]) }
   expect Record.decode(record.encode()) == record
   expect not record.encode().contains("\n")
@@ -85,4 +87,25 @@ test "a good seal doesn't get an impossible record in" {
 test "a record that the first release wrote still opens" {
   text = `recheck-record 494:e974120fb802512c {"tolerance":50,"first_delay":1,"max_delay":30,"max_attempts":2,"lines":{"P1":{"outcome":"passed","attempts":1,"wait":0,"pads":{"G":{"built":{"x":1000,"y":0},"revised":{"x":1200,"y":-3}},"R":{"built":{"x":3000,"y":0}}}},"P2":{"outcome":"failed","attempts":2,"last_fault":{"poor_contact":900},"wait":0,"pads":{}},"P3":{"outcome":"pending","attempts":1,"last_fault":{"other":"é \"\n"},"wait":-1.5,"pads":{}},"P4":{"outcome":"pending","attempts":1,"last_fault":"busy","wait":0.000001,"pads":{}}}}`
   expect Record.decode(text) == sample()
+}
+
+fn counts_as_interrupted(was_interrupted: Bool?, wait: Duration) -> Bool {
+  line = Line {
+    outcome: :pending,
+    attempts: 1,
+    last_fault: :busy,
+    wait,
+    pads: Map(),
+    was_interrupted,
+  }
+
+  line.standing("P1", Retry { first_delay: 1s }).was_interrupted
+}
+
+test counts_as_interrupted {
+  true, 1s       => true
+  false, 1s      => false
+  none, -1h      => true
+  none, 1s       => true
+  none, 1s + 1us => false
 }

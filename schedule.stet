@@ -8,8 +8,14 @@ import ./retry { Retry }
 pub data Turn { position: Size, due: MonotonicTime, was_interrupted: Bool = false }
 
 // How one probe stands at some moment. If it's pending, `wait` is the time until it's due, which is
-// negative once it's overdue, so that it keeps its place. Otherwise `wait` is zero.
-pub data Standing { recheck: Recheck, wait: Duration }
+// negative once it's overdue, so that it keeps its place. Otherwise `wait` is zero. If it's been
+// asked to go first, `request` is a number that's higher for a later request.
+pub data Standing {
+  recheck: Recheck,
+  wait: Duration,
+  was_interrupted: Bool = false,
+  request: Int? = none,
+}
 
 // Why a probe can't be asked to go first. Each case holds the name that was given.
 pub type RequestError = not_queued(Text) | already_passed(Text) | already_failed(Text)
@@ -64,7 +70,7 @@ pub fn Schedule.resume(standings: [Standing], retry: Retry, now: MonotonicTime) 
   claim every position, standing in standings { result.rechecks[position] == standing.recheck }
   claim every turn in result.turns.items() { turn.due == now + standings[turn.position].wait }
 
-  var turns = Heap<Turn>()
+  var turns = Heap<Turn>(), numbered = List<(Int, Turn)>()
   for position, standing in standings {
     invariant every turn in turns.items() {
       turn.position < position and turn.due == now + standings[turn.position].wait
@@ -76,11 +82,15 @@ pub fn Schedule.resume(standings: [Standing], retry: Retry, now: MonotonicTime) 
     }
 
     if standing.recheck.outcome == :pending {
-      turns.push(Turn { position, due: now + standing.wait }, comes_first)
+      turn = Turn { position, due: now + standing.wait, was_interrupted: standing.was_interrupted }
+      turns.push(turn, comes_first)
+      if standing.request is some(number) { numbered.push((number, turn)) }
     }
   }
 
-  Schedule { retry, rechecks: standings.map(standing => standing.recheck), turns, requests: [] }
+  numbered.sort_by(((number, _)) => number)
+  requests = numbered.map(((_, turn)) => turn)
+  Schedule { retry, rechecks: standings.map(standing => standing.recheck), turns, requests }
 }
 
 pub fn untried(probe: Str) -> Standing {
@@ -97,7 +107,12 @@ pub fn Schedule.standings(self, now: MonotonicTime) -> List<Standing> {
   claim every turn in @turns.items() { result[turn.position].wait == turn.due - now }
 
   var standings = @rechecks.map(recheck => Standing { recheck, wait: 0s })
-  for turn in @turns.unordered() { standings[turn.position].wait = turn.due - now }
+  for turn in @turns.unordered() {
+    standings[turn.position].wait = turn.due - now
+    standings[turn.position].was_interrupted = turn.was_interrupted
+  }
+
+  for number, turn in @requests { standings[turn.position].request = number }
   standings
 }
 

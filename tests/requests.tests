@@ -234,6 +234,7 @@ fn interrupted_queue() -> Queue {
 test "an interrupted probe that's requested passes just those that weren't already due" {
   recheck.session(() => {
     var queue = interrupted_queue()
+    if each(false, true) { queue = resume(queue.save()) }
     _ = tasks.sleep(5s)
     for probe in ["P4", "P2"] { queue.request_first(probe) }
     queue.run()
@@ -252,5 +253,66 @@ test "a probe that fell due just as the attempt was interrupted was already due"
     queue.request_first("P4")
     queue.run()
     expect order() == if cancel_after < 1s { "P1 P2 P3 P4 P4 P1" } else { "P1 P2 P3 P4 P1 P4" }
+  })
+}
+
+test "requests keep their order through saving and resuming, and a later one goes ahead" {
+  recheck.session(() => {
+    var queue = new_queue()
+    for probe in ["P2", "P3", "P2"] { queue.request_first(probe) }
+    queue = resume(queue.save())
+    queue.request_first("P4")
+    queue = resume(queue.save())
+    queue.run()
+    expect order() == "P4 P2 P3 P1"
+  })
+}
+
+test "a request stands if its probe starts afresh, but not if it's dropped" {
+  recheck.session(() => {
+    var queue = new_queue()
+    queue.request_first("P3")
+    is_dropped = each(true, false)
+    if is_dropped {
+      queue = Queue.resume(queue.save(), fixture(), board(0), _ => () => {})
+    }
+
+    queue = resume(queue.save(), ["P3"])
+    queue.run()
+    expect order() == if is_dropped { "P1 P2 P3 P4" } else { "P3 P1 P2 P4" }
+  })
+}
+
+test "an interrupted probe that's repaired and requested goes first, at once" {
+  recheck.session(() => {
+    var queue = resume(interrupted_queue().save(), ["P2"])
+    queue.request_first("P2")
+    queue.run()
+    expect presses() == "P1 at 0s, P2 at 100ms, P2 at 300ms, P3 at 300ms, P4 at 300ms, P1 at 1.1s"
+  })
+}
+
+test "a resumed retry isn't taken for an interrupted probe" {
+  recheck.session(() => {
+    var queue = resume(interrupted_queue().save())
+    _ = tasks.sleep(5s)
+    queue.request_first("P1")
+    queue.run()
+    expect order() == "P1 P2 P1 P3 P4 P2"
+  })
+}
+
+// This is `interrupted_queue`, as it was saved before there were requests.
+const old_record = `recheck-record 576:3ba00c2443ff7111 {"tolerance":50,"first_delay":1,"max_delay":30,"max_attempts":5,"lines":{"P1":{"outcome":"pending","attempts":1,"last_fault":{"poor_contact":900},"wait":0.8,"pads":{"V":{"built":{"x":0,"y":0},"revised":{"x":200,"y":0}}}},"P2":{"outcome":"pending","attempts":0,"wait":1,"pads":{"G":{"built":{"x":1000,"y":0},"revised":{"x":1200,"y":0}}}},"P3":{"outcome":"pending","attempts":0,"wait":-0.3,"pads":{"K":{"built":{"x":2000,"y":0},"revised":{"x":2200,"y":0}}}},"P4":{"outcome":"pending","attempts":0,"wait":-0.3,"pads":{"R":{"built":{"x":3000,"y":0},"revised":{"x":3200,"y":0}}}}}}`
+
+test "after an old record, a probe that may have been interrupted stays behind those already due" {
+  (probe, expected) = each(("P4", "P4 P3 P1 P2"), ("P2", "P3 P4 P2 P1"), ("P1", "P3 P4 P1 P2"))
+  recheck.session(() => {
+    var queue = resume(old_record)
+    _ = tasks.sleep(5s)
+    if each(false, true) { queue = resume(queue.save()) }
+    queue.request_first(probe)
+    queue.run()
+    expect order() == expected
   })
 }
