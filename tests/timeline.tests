@@ -1,11 +1,11 @@
 // Runs a queue beside a plain model of NOTES.md's rules, and compares when each attempt starts.
 
-import recheck { Fault, Fixture, Pad, Queue, Recheck, Retry, Revision }
+import recheck { Fault, Fixture, Pad, Queue, Recheck, RequestError, Retry, Revision }
 import sim
 import tasks
 
 // Times are a few ticks, so that attempts, retries and limits often fall at the same moment.
-const tick = 10ms
+const tick = 20ms
 
 type Ticks = Int where 0 <= it <= 6
 type DelayTicks = Int where 1 <= it <= 6
@@ -21,14 +21,18 @@ type Scripts = List<Script> where it.size <= 4
 // Whether each probe is repaired while the station is shut down.
 type Repairs = [Bool; 4]
 
+// There may be fewer probes than this, so some requests are for one that isn't queued.
+type Number = Int where 0 <= it < 4
+
 type Step =
+  | request_first(Number)
   | run_for(Ticks)
   | run_until_canceled(Ticks)
   | idle(Ticks)
   | shut_down(Ticks, Repairs)
   | run_to_end
 
-type Steps = List<Step> where it.size <= 8
+type Steps = List<Step> where it.size <= 12
 
 data Start { probe: Int, at: Duration }
 
@@ -68,7 +72,15 @@ fn check_contact(probe: Str) fails Fault {
   if fault_of(visit.reading) is some(fault) { fail fault }
 }
 
-data ModelProbe { line: Recheck, due: Duration, delay: Duration }
+// If its last attempt was interrupted, `behind` has the probes that were already due then, and
+// haven't had their turn since.
+data ModelProbe {
+  line: Recheck,
+  due: Duration,
+  delay: Duration,
+  interrupted_at: Duration? = none,
+  behind: List<Int> = [],
+}
 
 type Model {
   scripts: Scripts,
@@ -76,6 +88,7 @@ type Model {
   probes: List<ModelProbe>,
   now: Duration = 0s,
   starts: List<Start> = [],
+  latest_requests: List<Int> = [],
 }
 
 fn Model.new(scripts: Scripts, retry: Retry) -> Model {
@@ -90,17 +103,40 @@ fn fresh_probe(n: Int, retry: Retry, due: Duration) -> ModelProbe {
 // No time passes for a probe that's carried over.
 fn Model.shut_down(edit self, time: Duration, repairs: Repairs) {
   @now += time
-  for n in 0..@probes.size {
-    if repairs[n] { @probes[n] = fresh_probe(n, @retry, @now) } else { @probes[n].due += time }
+  for n, edit probe in @probes {
+    if repairs[n] { probe = fresh_probe(n, @retry, @now) } else { probe.due += time }
+    probe.interrupted_at = probe.interrupted_at.map(at => at + time)
   }
+
+  // A repaired probe falls due now, so it was only already due if no time has passed.
+  for n in 0..@probes.size {
+    if not repairs[n] { continue }
+    for edit probe in @probes {
+      probe.behind.retain(other => other != n)
+      if probe.interrupted_at == @now { probe.behind.push(n) }
+    }
+  }
+}
+
+fn Model.request_first(edit self, n: Int) -> RequestError? {
+  probe = @probes.get(n) else return :not_queued("{n}")
+  if probe.line.outcome == :passed { return :already_passed("{n}") }
+  if probe.line.outcome == :failed { return :already_failed("{n}") }
+  @latest_requests.insert(0, n)
+  none
+}
+
+fn Model.pending(self) -> List<Int> {
+  List.filled_by(@probes.size, n => n).filter(n => @probes[n].line.outcome == :pending)
 }
 
 fn Model.run(edit self, time_limit: Duration = forever, cancel_after: Duration = forever) {
   canceled_at = @now + cancel_after
   stop_at = min(@now + time_limit, canceled_at)
   while @now < stop_at {
-    pending = List.filled_by(@probes.size, n => n).filter(n => @probes[n].line.outcome == :pending)
-    first = pending.min_by(n => (@probes[n].due, n)) else return
+    earliest = @pending().min_by(n => (@probes[n].due, n)) else return
+    first = @latest_requests.first_where(n => @probes[n].due <= @now and @probes[n].behind == [])
+      else earliest
     if @probes[first].due > @now {
       @now = min(@probes[first].due, stop_at)
     } else {
@@ -112,12 +148,18 @@ fn Model.run(edit self, time_limit: Duration = forever, cancel_after: Duration =
 fn Model.attempt(edit self, n: Int, canceled_at: Duration) {
   visit = next_visit(@scripts, @starts, n)
   @starts.push(Start { probe: n, at: @now })
+  @latest_requests.retain(other => other != n)
+  for edit probe in @probes { probe.behind.retain(other => other != n) }
   @now += visit.length * tick
   is_cut_short = @now > canceled_at
   if is_cut_short { @now = canceled_at + visit.lift * tick }
 
+  already_due = @pending().filter(other => other != n and @probes[other].due <= @now)
   edit probe = @probes[n]
+  probe.interrupted_at = none
   if is_cut_short and visit.reading != :good {
+    probe.interrupted_at = @now
+    probe.behind = already_due
     probe.due = @now + min(@retry.first_delay, @retry.max_delay)
     return
   }
@@ -132,6 +174,11 @@ fn Model.attempt(edit self, n: Int, canceled_at: Duration) {
   if probe.line.attempts == @retry.max_attempts { probe.line.outcome = :failed }
   probe.due = @now + min(probe.delay, @retry.max_delay)
   probe.delay = probe.delay * 2
+}
+
+fn refusal(edit queue: Queue, probe: Str) -> RequestError? {
+  queue.request_first(probe) catch error { return error }
+  none
 }
 
 test "every attempt starts just when a plain model says" (
@@ -151,6 +198,7 @@ test "every attempt starts just when a plain model says" (
     var queue = Queue(fixture, Revision([]), 0, probe => () => check_contact(probe.name), retry)
     for at, step in steps + [Step.run_to_end] {
       match step {
+        :request_first(n) => expect refusal(edit queue, "{n}") == model.request_first(n)
         :run_for(ticks) => {
           queue.run(ticks * tick)
           model.run(time_limit: ticks * tick)
