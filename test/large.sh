@@ -5,3 +5,5 @@ stet build bench/large.stet -o tmp/large
 tmp/large
 stet build bench/resume.stet -o tmp/resume
 tmp/resume
+stet build bench/requests.stet -o tmp/requests
+tmp/requests
