@@ -237,7 +237,15 @@ pub fn Queue.is_done(self) -> Bool {
 
 // Asks for a pending probe's next attempt to go ahead of the others, even those that were asked for
 // earlier. It doesn't shorten a wait, and it runs no handler.
-pub fn Queue.request_first(edit self, probe: Str) fails RequestError { @schedule.request(probe) }
+pub fn Queue.request_first(edit self, probe: Str) fails RequestError {
+  claim succeeds == @report().any(line => line.probe == probe and line.outcome == :pending)
+  claim if fails { identical(self, old self) }
+  claim @report() == (old self).report()
+  claim identical(self, Queue { ..old self, schedule: @schedule })
+  claim StoredHandler.call never called
+
+  @schedule.request(probe)
+}
 
 // Calls the handlers one at a time, and sleeps when none is due. It returns once no probe is
 // pending, the time limit has passed or its task is canceled, and a later call carries on from
@@ -255,6 +263,9 @@ pub fn Queue.run(edit self, time_limit: Duration = forever) uses Clock, tasks {
   // It keeps its schedule, since a new one would forget each probe's wait.
   claim never uses Schedule.new except [StoredHandler.call]
   claim never uses Schedule.resume except [StoredHandler.call]
+
+  // Only the caller makes a request, so one that's used up stays used up.
+  claim never uses Schedule.request except [StoredHandler.call]
 
   // It has no other waits, so the claims about the time limit and cancels cover them all.
   claim never uses tasks except [
@@ -279,13 +290,17 @@ pub fn Queue.run(edit self, time_limit: Duration = forever) uses Clock, tasks {
     Queue.attempt.calls.size == Schedule.record.calls.size + 1
   }
 
-  // No attempt starts before it's due.
+  // An attempt goes to the latest request that may start, or else to the earliest turn. None starts
+  // before it's due.
   claim before Queue.attempt(_, position) {
-    last Schedule.next returned some(turn)
-      and turn.position == position
+    last Schedule.next returned some(earliest)
       and last timing.now returned now
-      and turn.due <= now
-      and after Schedule.record returned _ { Schedule.next called }
+      and last Schedule.requested_turn(_, asked_at) returned requested
+      and asked_at == now
+      and (requested else earliest).position == position
+      and (requested else earliest).due <= now
+      and (after Schedule.record returned _ { Schedule.next called })
+      and (after Schedule.record returned _ { Schedule.requested_turn called })
   }
 
   // No attempt starts after the time limit, by a clock that was read since the last wait.

@@ -143,25 +143,28 @@ pub spec fn Record.resumes_as(
   is_repaired: Bool,
 ) -> Bool {
   is_on_this_revision = footprint.describes(line.pads, fixture, probe, revised)
-  if not is_repaired
-      and @lines.get(probe) is some(saved)
-      and footprint.still_fits(saved.pads, fixture, probe, revised, @tolerance) {
-    line.outcome == saved.outcome
-      and line.attempts == saved.attempts
-      and line.last_fault == saved.last_fault
-      and line.wait == saved.wait
-      and if saved.outcome == :pending {
-        is_on_this_revision
-      } else {
-        identical(line.pads, saved.pads)
-      }
-  } else {
-    line.outcome == :pending
-      and line.attempts == 0
-      and line.last_fault is none
-      and line.wait == 0s
-      and is_on_this_revision
-  }
+  line.request == @lines.get(probe)?.request
+    and if not is_repaired
+        and @lines.get(probe) is some(saved)
+        and footprint.still_fits(saved.pads, fixture, probe, revised, @tolerance) {
+          line.outcome == saved.outcome
+            and line.attempts == saved.attempts
+            and line.last_fault == saved.last_fault
+            and line.wait == saved.wait
+            and line.was_interrupted == saved.was_interrupted
+            and if saved.outcome == :pending {
+              is_on_this_revision
+            } else {
+              identical(line.pads, saved.pads)
+            }
+        } else {
+          line.outcome == :pending
+            and line.attempts == 0
+            and line.last_fault is none
+            and line.wait == 0s
+            and line.was_interrupted == false
+            and is_on_this_revision
+        }
 }
 
 // The JSON loses nothing, whatever a name or a fault holds. The seal around it is only tested.

@@ -44,6 +44,8 @@ pub type Schedule {
   }
   claim every recheck in @rechecks { is_within_limit(recheck, @retry) }
   claim is_heap(@turns.items(), comes_first)
+  // A request is for a turn that's coming anyway, so it can't add an attempt.
+  claim every turn in @requests { @turns.items().has(turn) }
   // Only an attempt changes when a probe is due, so nothing can bring a retry forward. It's either
   // counted or interrupted, and `postpone` has its own claims for that.
   claim every method except [postpone] {
@@ -57,7 +59,8 @@ pub type Schedule {
 pub fn Schedule.new(probes: [Text], retry: Retry, now: MonotonicTime) -> Schedule {
   claim result.retry == retry and result.rechecks.size == probes.size
   claim every position, probe in probes { result.rechecks[position] == untried(probe).recheck }
-  claim every turn in result.turns.items() { turn.due == now }
+  claim every turn in result.turns.items() { turn.due == now and not turn.was_interrupted }
+  claim result.requests.is_empty()
 
   Schedule.resume(probes.map(untried), retry, now)
 }
@@ -69,11 +72,24 @@ pub fn Schedule.resume(standings: [Standing], retry: Retry, now: MonotonicTime) 
   claim result.retry == retry and result.rechecks.size == standings.size
   claim every position, standing in standings { result.rechecks[position] == standing.recheck }
   claim every turn in result.turns.items() { turn.due == now + standings[turn.position].wait }
+  claim every turn in result.turns.items() {
+    turn.was_interrupted == standings[turn.position].was_interrupted
+      and result.requests.has(turn) == (standings[turn.position].request is not none)
+  }
 
   var turns = Heap<Turn>(), numbered = List<(Int, Turn)>()
   for position, standing in standings {
     invariant every turn in turns.items() {
       turn.position < position and turn.due == now + standings[turn.position].wait
+    }
+
+    invariant every entry in numbered {
+      turns.items().has(entry.1) and standings[entry.1.position].request == entry.0
+    }
+
+    invariant every turn in turns.items() {
+      turn.was_interrupted == standings[turn.position].was_interrupted
+        and if standings[turn.position].request is some(number) { numbered.has((number, turn)) }
     }
 
     invariant every done in 0..position {
@@ -105,6 +121,9 @@ pub fn Schedule.standings(self, now: MonotonicTime) -> List<Standing> {
   claim result.size == @rechecks.size
   claim every position, standing in result { standing.recheck == @rechecks[position] }
   claim every turn in @turns.items() { result[turn.position].wait == turn.due - now }
+  claim every turn in @turns.items() {
+    result[turn.position].was_interrupted == turn.was_interrupted
+  }
 
   var standings = @rechecks.map(recheck => Standing { recheck, wait: 0s })
   for turn in @turns.unordered() {
@@ -139,7 +158,14 @@ pub fn Schedule.next(self) -> Turn? {
 // Returns the latest of the requested turns that may start now. One that was interrupted may not
 // while a turn is left that was due when that attempt ended, which is one wait before its own.
 pub fn Schedule.requested_turn(self, now: MonotonicTime) -> Turn? {
-  earliest = try @turns.peek()
+  claim result == @requests.last_where(turn => @may_start(turn, now))
+  claim if result is some(turn) {
+    @has_turn(turn)
+      and turn.position < @rechecks.size
+      and @rechecks[turn.position].outcome == :pending
+  }
+
+  earliest = try @next()
   @requests.last_where(turn => {
     turn.due <= now
       and (not turn.was_interrupted or turn.due - earliest.due < @retry.delay_after(1))
@@ -148,6 +174,25 @@ pub fn Schedule.requested_turn(self, now: MonotonicTime) -> Turn? {
 
 // Asks for this probe's coming turn to go first. It doesn't change when that's due.
 pub fn Schedule.request(edit self, probe: Str) fails RequestError {
+  spec named = (old @rechecks).find_where(recheck => recheck.probe == probe)
+
+  claim match named.map(at => @rechecks[at].outcome) {
+    none => fails RequestError.not_queued(probe)
+    some(:passed) => fails RequestError.already_passed(probe)
+    some(:failed) => fails RequestError.already_failed(probe)
+    some(:pending) => succeeds
+  }
+
+  claim if fails { identical(self, old self) }
+
+  // The report and the turns stay as they were, and the other requests keep their order.
+  claim identical(self, Schedule { ..old self, requests: @requests })
+  claim if succeeds {
+    @requests.last() is some(latest)
+      and latest.position == named
+      and @requests == (old @requests).filter(turn => turn != latest) + [latest]
+  }
+
   position = @rechecks.find_where(recheck => recheck.probe == probe) else fail :not_queued(probe)
   match @rechecks[position].outcome {
     :passed => fail :already_passed(probe)
@@ -179,15 +224,21 @@ pub fn Schedule.record(edit self, taken: Turn, fault: Fault?, now: MonotonicTime
   claim (@rechecks[position].outcome == :passed) == (fault is none)
   claim @rechecks[position].last_fault == if fault is none { before.last_fault } else { fault }
 
+  claim @requests == (old @requests).filter(turn => turn != taken)
+
   // A retry is due after its delay, and every other probe keeps its turn.
   claim every turn in @turns.items() {
     if turn.position == position {
-      turn.due == now + @retry.delay_after(before.attempts + 1)
+      turn.due == now + @retry.delay_after(before.attempts + 1) and not turn.was_interrupted
     } else {
       (old @turns).items().has(turn)
     }
   }
 
+  prove position < @rechecks.size
+  prove @turns.items().count(turn => turn.position == position) >= 1
+  prove @rechecks[position].outcome == :pending
+  prove @turns.items().count(turn => turn.position == position) == 1
   remove_turn(edit @turns, edit @requests, taken)
   edit recheck = @rechecks[taken.position]
   recheck.attempts += 1
@@ -215,6 +266,8 @@ pub fn Schedule.postpone(edit self, taken: Turn, now: MonotonicTime) {
   // The report stays as it was, and so does the doubling, which goes by its count of attempts.
   claim @retry == old @retry and @rechecks == old @rechecks
 
+  claim @requests == (old @requests).filter(turn => turn != taken)
+
   // The probe waits the shortest delay, and every other probe keeps its turn.
   claim @is_due_at(position, now + min(@retry.first_delay, @retry.max_delay))
   claim every turn in @turns.items() { turn.position == position or (old @turns).items().has(turn) }
@@ -228,6 +281,19 @@ pub fn Schedule.postpone(edit self, taken: Turn, now: MonotonicTime) {
     }
   }
 
+  // A request can take it past just the probes that weren't already due.
+  claim if now + @retry.delay_after(1) < MonotonicTime.distant_future() {
+    every postponed in @turns.items() {
+      every other in @turns.items() {
+        if postponed.position == position { @stays_behind(postponed, other) == (other.due <= now) }
+      }
+    }
+  }
+
+  prove position < @rechecks.size
+  prove @turns.items().count(turn => turn.position == position) >= 1
+  prove @rechecks[position].outcome == :pending
+  prove @turns.items().count(turn => turn.position == position) == 1
   remove_turn(edit @turns, edit @requests, taken)
   due = now + @retry.delay_after(1)
   @turns.push(Turn { position: taken.position, due, was_interrupted: true }, comes_first)
@@ -236,6 +302,14 @@ pub fn Schedule.postpone(edit self, taken: Turn, now: MonotonicTime) {
 // Removes a turn, and uses up any request for it. The earliest turn is quick to remove, and any
 // other takes a pass over them all.
 fn remove_turn(edit turns: Heap<Turn>, edit requests: List<Turn>, taken: Turn) {
+  proved require is_heap(turns.items(), comes_first) and turns.items().has(taken)
+  proved require turns.items().count(turn => turn.position == taken.position) == 1
+
+  claim is_heap(turns.items(), comes_first)
+  claim is_permutation(turns.items() + [taken], (old turns).items())
+  claim every turn in turns.items() { turn.position != taken.position }
+  claim requests == (old requests).filter(turn => turn != taken)
+
   requests.retain(turn => turn != taken)
   if turns.peek() == taken {
     turns.pop(comes_first)
@@ -249,6 +323,15 @@ fn comes_first(a: Turn, b: Turn) -> Bool {
 }
 
 pub spec fn Schedule.has_turn(self, turn: Turn) -> Bool { @turns.items().has(turn) }
+
+// A request neither shortens a wait, nor takes an interrupted probe past one that was already due.
+spec fn Schedule.may_start(self, turn: Turn, now: MonotonicTime) -> Bool {
+  turn.due <= now and every other in @turns.items() { not @stays_behind(turn, other) }
+}
+
+spec fn Schedule.stays_behind(self, turn: Turn, other: Turn) -> Bool {
+  turn.was_interrupted and turn.due - other.due >= min(@retry.first_delay, @retry.max_delay)
+}
 
 pub spec fn Schedule.is_due_at(self, position: Int, time: MonotonicTime) -> Bool {
   every turn in @turns.items() { turn.position != position or turn.due == time }
