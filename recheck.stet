@@ -166,6 +166,22 @@ fn Queue.from_record(
           and line.shows(recheck)
           and identical(line.pads, result.footprints[position])
           and result.schedule.is_due_at(position, now + line.wait)
+          and result.schedule.is_marked(
+            position,
+            line.was_interrupted else (line.wait <= saved.retry().delay_after(1)),
+            line.request is not none,
+          )
+      }
+    }
+  }
+
+  // Requests are in the order of their numbers in the record.
+  claim if succeeds {
+    every j, later in result.schedule.requested() {
+      every earlier in result.schedule.requested()[..j] {
+        saved.lines.get(result.report()[earlier.position].probe)?.request is some(a)
+          and saved.lines.get(result.report()[later.position].probe)?.request is some(b)
+          and a <= b
       }
     }
   }
@@ -215,6 +231,12 @@ fn Queue.record_at(self, now: MonotonicTime) -> Record {
       and line.shows(recheck)
       and identical(line.pads, @footprints[position])
       and @schedule.is_due_at(position, now + line.wait)
+      and line.was_interrupted is some(was_interrupted)
+      and @schedule.is_marked(position, was_interrupted, line.request is not none)
+  }
+
+  claim every number, turn in @schedule.requested() {
+    result.lines.get(@report()[turn.position].probe)?.request == number
   }
 
   var lines = Map<Text, Line>()

@@ -46,6 +46,9 @@ pub type Schedule {
   claim is_heap(@turns.items(), comes_first)
   // A request is for a turn that's coming anyway, so it can't add an attempt.
   claim every turn in @requests { @turns.items().has(turn) }
+  claim every j in 0..@requests.size {
+    every i in 0..j { @requests[i].position != @requests[j].position }
+  }
   // Only an attempt changes when a probe is due, so nothing can bring a retry forward. It's either
   // counted or interrupted, and `postpone` has its own claims for that.
   claim every method except [postpone] {
@@ -77,6 +80,14 @@ pub fn Schedule.resume(standings: [Standing], retry: Retry, now: MonotonicTime) 
       and result.requests.has(turn) == (standings[turn.position].request is not none)
   }
 
+  claim every j in 0..result.requests.size {
+    every i in 0..j {
+      standings[result.requests[i].position].request is some(earlier)
+        and standings[result.requests[j].position].request is some(later)
+        and earlier <= later
+    }
+  }
+
   var turns = Heap<Turn>(), numbered = List<(Int, Turn)>()
   for position, standing in standings {
     invariant every turn in turns.items() {
@@ -90,6 +101,10 @@ pub fn Schedule.resume(standings: [Standing], retry: Retry, now: MonotonicTime) 
     invariant every turn in turns.items() {
       turn.was_interrupted == standings[turn.position].was_interrupted
         and if standings[turn.position].request is some(number) { numbered.has((number, turn)) }
+    }
+
+    invariant every j in 0..numbered.size {
+      every i in 0..j { numbered[i].1.position != numbered[j].1.position }
     }
 
     invariant every done in 0..position {
@@ -123,6 +138,11 @@ pub fn Schedule.standings(self, now: MonotonicTime) -> List<Standing> {
   claim every turn in @turns.items() { result[turn.position].wait == turn.due - now }
   claim every turn in @turns.items() {
     result[turn.position].was_interrupted == turn.was_interrupted
+  }
+
+  claim every number, turn in @requests { result[turn.position].request == number }
+  claim every position, standing in result {
+    standing.request is none or @requests.any(turn => turn.position == position)
   }
 
   var standings = @rechecks.map(recheck => Standing { recheck, wait: 0s })
@@ -190,7 +210,7 @@ pub fn Schedule.request(edit self, probe: Str) fails RequestError {
   claim if succeeds {
     @requests.last() is some(latest)
       and latest.position == named
-      and @requests == (old @requests).filter(turn => turn != latest) + [latest]
+      and @requests == (old @requests).filter(turn => turn.position != latest.position) + [latest]
   }
 
   position = @rechecks.find_where(recheck => recheck.probe == probe) else fail :not_queued(probe)
@@ -202,7 +222,7 @@ pub fn Schedule.request(edit self, probe: Str) fails RequestError {
 
   requested = @turns.unordered().first_where(turn => turn.position == position)
     else panic("a pending probe has a turn")
-  @requests.retain(turn => turn != requested)
+  @requests.retain(turn => turn.position != position)
   @requests.push(requested)
 }
 
@@ -337,6 +357,21 @@ pub spec fn Schedule.is_due_at(self, position: Int, time: MonotonicTime) -> Bool
   every turn in @turns.items() { turn.position != position or turn.due == time }
 }
 
+pub spec fn Schedule.is_marked(
+  self,
+  position: Int,
+  was_interrupted: Bool,
+  is_requested: Bool,
+) -> Bool {
+  every turn in @turns.items() {
+    turn.position != position
+      or (turn.was_interrupted == was_interrupted and @requests.has(turn) == is_requested)
+  }
+}
+
+// The requested turns, with the latest last.
+pub spec fn Schedule.requested(self) -> [Turn] { @requests }
+
 pub spec fn Schedule.total_attempts(self) -> Int { @rechecks.sum(recheck => recheck.attempts) }
 
 // A probe is only given up on once it has had every attempt, and it never gets more.
@@ -363,6 +398,28 @@ pub proof fn resuming_keeps_every_turn(
       if turn.position == was.position
           and MonotonicTime.distant_past() < turn.due < MonotonicTime.distant_future() {
         turn.due - resumed_at == was.due - saved_at
+      }
+    }
+  }
+
+  // The same probes were interrupted, the same ones are requested, and in the same order.
+  claim every was in schedule.turns.items() {
+    every turn in resumed.turns.items() {
+      if turn.position == was.position {
+        turn.was_interrupted == was.was_interrupted
+          and resumed.requests.has(turn) == schedule.requests.has(was)
+      }
+    }
+  }
+
+  claim every j, later in resumed.requests {
+    every earlier in resumed.requests[..j] {
+      every a, was_earlier in schedule.requests {
+        every b, was_later in schedule.requests {
+          if was_earlier.position == earlier.position and was_later.position == later.position {
+            a < b
+          }
+        }
       }
     }
   }
