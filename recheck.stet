@@ -266,6 +266,11 @@ pub fn Queue.request_first(edit self, probe: Str) fails RequestError {
   claim identical(self, Queue { ..old self, schedule: @schedule })
   claim StoredHandler.call never called
 
+  // It makes this one request, and gives the schedule's own reason for a refusal.
+  claim Schedule.request.calls.size == 1
+  claim before Schedule.request(_, asked) { asked == probe }
+  claim every Schedule.request(_, _) failed refusal { fails refusal }
+
   @schedule.request(probe)
 }
 
