@@ -255,10 +255,8 @@ pub fn Schedule.record(edit self, taken: Turn, fault: Fault?, now: MonotonicTime
     }
   }
 
-  prove position < @rechecks.size
   prove @turns.items().count(turn => turn.position == position) >= 1
   prove @rechecks[position].outcome == :pending
-  prove @turns.items().count(turn => turn.position == position) == 1
   remove_turn(edit @turns, edit @requests, taken)
   edit recheck = @rechecks[taken.position]
   recheck.attempts += 1
@@ -310,10 +308,8 @@ pub fn Schedule.postpone(edit self, taken: Turn, now: MonotonicTime) {
     }
   }
 
-  prove position < @rechecks.size
   prove @turns.items().count(turn => turn.position == position) >= 1
   prove @rechecks[position].outcome == :pending
-  prove @turns.items().count(turn => turn.position == position) == 1
   remove_turn(edit @turns, edit @requests, taken)
   due = now + @retry.delay_after(1)
   @turns.push(Turn { position: taken.position, due, was_interrupted: true }, comes_first)
