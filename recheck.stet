@@ -265,6 +265,7 @@ pub fn Queue.request_first(edit self, probe: Str) fails RequestError {
   claim @report() == (old self).report()
   claim identical(self, Queue { ..old self, schedule: @schedule })
   claim StoredHandler.call never called
+  claim never panics
 
   // It makes this one request, and gives the schedule's own reason for a refusal.
   claim Schedule.request.calls.size == 1
