@@ -42,7 +42,7 @@
 - A handler that returns after a cancel has passed.
 - A handler that panics isn't retried. The panic reaches the caller.
 - A pending probe can be requested, by its exact name, to go first. That runs no handler. It's refused if no such probe is queued, or it has passed or failed, and then nothing changes.
-- Each attempt goes to the latest request whose probe may start, by rules 8 and 11. A requested probe that may not start yet keeps its request, and holds up no other probe, not even one that was requested earlier.
+- Each attempt goes to the latest request whose probe may start, by rules 8 and 11. A requested probe that may not start yet keeps its request, and holds up no other probe, not even one that was requested earlier. So rule 16 is about who goes ahead of whom: one request can still change how many probes are pressed before another requested probe may start.
 - For rule 11, a probe was already due if it fell due no later than the end of the interrupted attempt. One that starts afresh falls due at the moment of resuming.
 - A request is used up by its probe's next attempt, even one that's interrupted, and by nothing else. Asking again makes it the latest, and it's still good for one attempt.
 - Saving changes nothing, and a record gives back names and faults exactly.

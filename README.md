@@ -1,5 +1,5 @@
 # recheck
-A Stet package for bed-of-nails test fixtures. It compares two board revisions' pads, queues a stored handler for each probe whose pad moved or was removed, and runs those handlers against the fixture. One that fails is retried after a delay that doubles up to a cap. Each queued probe is reported as passed, failed or pending. A recheck can be saved, and resumed after a repair or on a new revision.
+A Stet package for bed-of-nails test fixtures. It compares two board revisions' pads, queues a stored handler for each probe whose pad moved or was removed, and runs those handlers against the fixture. One that fails is retried after a delay that doubles up to a cap. Each queued probe is reported as passed, failed or pending. A recheck can be saved, and resumed after a repair or on a new revision, and an engineer can ask for a probe to go first.
 
 ## Using it
 Add it with `stet add DIR fixtures/recheck`, where DIR is this folder. Then put `may use Clock, tasks` below its entry in your package.stet, so that it can wait between attempts.
@@ -39,6 +39,7 @@ fn main() {
 | `session(work)` | Runs `work`, and returns its result. Queues and their handlers only live inside it. |
 | `Queue(fixture, revised, tolerance, handler_for, retry)` | Stores the handler that `handler_for` returns for each affected probe. |
 | `queue.run(time_limit)` | Calls handlers, one at a time, until none is pending, the optional limit has passed or your task is canceled. Call it again to carry on. |
+| `queue.request_first(probe)` | Asks, between runs, for the pending probe of that name to go first. |
 | `queue.report()` | Gives each queued probe's `outcome`, `attempts` and `last_fault`. |
 | `queue.is_done()` | Says whether every probe has passed or failed. |
 | `queue.save()` | Returns the queue's progress as a record, which is one line of text for you to store. |
@@ -58,7 +59,22 @@ demo/main.stet does that with a pretend bench, and shows all three outcomes:
 
     stet build demo/main.stet -o tmp/demo && tmp/demo
 
+## Asking for a probe to go first
+`queue.request_first("P3")` has P3 tried at the first opportunity, ahead of the probes that are waiting their turn. It runs no handler, and the report keeps its lines and their order.
+
+- A request stands until that probe's next attempt starts, and is good for that one attempt, however it ends. Afterwards the probe takes its turns like any other.
+- The latest request goes first, then the one before it, and so on. Asking again for a probe makes its request the latest, and adds no attempt.
+- **A request doesn't shorten a wait.** A probe that's waiting for a retry goes first once its delay has passed, and the others carry on meanwhile. One that was interrupted also stays behind the probes that were already due then, so that a stuck probe can't hold them up. To press a repaired probe at once, resume with it in `repaired`, and then ask, as the example below does.
+- It fails with a `RequestError`, which holds the name: `:not_queued(name)`, `:already_passed(name)` or `:already_failed(name)`. A refusal changes nothing.
+- Requests are saved. One stands after resuming if its probe is still queued, even if that starts afresh.
+- A record from before there were requests doesn't say which probes were interrupted. So until its next attempt, each of its pending probes that may have been is treated as if it was.
+- A request and its attempt each take a pass over the queue, so to set the order of a whole large queue, add the probes in that order.
+
 ## Saving and resuming
+This example reads and writes recheck.txt, and doesn't build until it has permission to. Give it that in your package.stet, with this line below `limits src/main.stet`:
+
+    may edit recheck.txt
+
 ```stet
 import fixtures/recheck { AffectedProbe, Fault, Fixture, Pad, Queue, Retry, Revision }
 import io
@@ -92,6 +108,7 @@ fn main() {
       Queue.resume(record, fixture, revision_b, probe => () => check_contact(probe, ""), ["P2"])
     Console.print("{queue.report()[0]}")  // P1: passed after 1 attempt
     Console.print("{queue.report()[1]}")  // P2: pending after 0 attempts
+    queue.request_first("P2")  // Otherwise it would come after any probes that were still due.
     queue.run()
     Console.print("{queue.report()[1]}")  // P2: passed after 1 attempt
     io.save("recheck.txt", queue.save())
@@ -118,17 +135,20 @@ For a pending probe that keeps its line, no time passes between saving and resum
 - A probe is queued, once, exactly when one of its pads moved or was removed. The `AffectedProbe` that's worked out for it lists just those pads.
 - Every pad that a probe is linked to is on the board, and a refused probe leaves the fixture as it was.
 - The retry delay starts at `first_delay`, doubles with each failure and never exceeds `max_delay`. Each retry is scheduled with that delay, counted from the end of the failed attempt, and only that probe's next attempt changes it.
-- No attempt starts before it's due, and the one that's due first goes first. `run` never asks to sleep past the next attempt or its time limit.
+- No attempt starts before it's due, and the one that's due first goes first, unless a requested one may start. `run` never asks to sleep past the next attempt or its time limit.
 - An attempt calls the handler that's stored for that probe, once, and unless it was interrupted, what it gave is recorded once, for that probe.
 - A pass is always recorded, even after a cancel. A fault is recorded unless the task was canceled, and then it costs no attempt, whatever its kind.
 - After an interrupted attempt, the report is as it was, and that probe is due `first_delay` after the attempt ended, or `max_delay` if that's less. That puts it behind every probe that was already due. No other probe's turn changes, and a cancel that interrupts no attempt changes none.
 - `run` checks its time limit and for a cancel before each attempt, and starts none after either. It returns with a probe still pending only for one of those two reasons.
 - No probe joins or leaves the report, and each has one outcome. It's passed only if its last attempt gave no fault, and failed only after `max_attempts` attempts.
 - A pending probe always has exactly one attempt scheduled. One that has passed or failed is never attempted again by that queue, and its line of the report never changes.
-- A record is made of the queue's settings, and each probe's line, pads and remaining wait. The JSON that holds those reads back exactly.
+- A request is accepted exactly when a probe of that name is pending, and then becomes the latest. Otherwise the error names the probe and gives the right reason, and nothing changes. Asking never panics.
+- A request runs no handler, changes no line of the report, adds no attempt and changes no probe's wait. The other requests keep their order. The probe's next attempt, counted or interrupted, uses up its request and no other.
+- Each attempt goes to the latest requested probe that may start. That's one that is due and, if it was interrupted, has no probe still ahead of it that was due by the end of that attempt (unless its wait runs to the end of the clock's range).
+- A record is made of the queue's settings, and each probe's line, pads, remaining wait and request, and whether it was interrupted. The JSON that holds those reads back exactly.
 - Whatever a record holds, a resumed queue has just the probes that its tolerance calls for, and no handler has been run. Once the record has been read, resuming fails exactly when a repaired probe isn't queued.
 - A line is carried over exactly when the three conditions above hold, and otherwise it's pending after 0 attempts and due at once. So a probe only counts as passed if the record says that it passed on the same pads, and none has moved, gone or come back. A line that has passed or failed keeps the places that its pads had then.
-- With nothing changed or repaired, every line is carried over, and each pending probe is due as long after resuming as it was after saving. That leaves out a turn at the end of the clock's range, some 18,000 years away.
+- With nothing changed or repaired, every line is carried over, and each pending probe is due as long after resuming as it was after saving. The same probes count as interrupted, and the same ones are requested, in the same order. The waits leave out a turn at the end of the clock's range, some 18,000 years away.
 
 ### Where the proofs stop
 - The proofs about queues are checked with the handlers in this project. They assume that a handler, or `handler_for`, doesn't itself make or run a queue. A handler that does is only tested.
@@ -138,14 +158,15 @@ For a pending probe that keeps its line, no time passes between saving and resum
 - They say what's true when `run` returns, and not that it ever does.
 
 ## What's only tested
-- That `run` comes to an end, and that each attempt starts as soon as it may. tests/timeline.tests compares every start with a plain model, through generated time limits and cancels.
+- That `run` comes to an end, and that each attempt starts as soon as it may. tests/timeline.tests compares every start with a plain model, through generated time limits, cancels and requests.
 - That over several interrupted runs, each probe is tried once before any is tried again, whichever of them hang. The proofs are about one run at a time.
 - That every probe settles with a meter that loses calls and replies, that a cancel gets through between handlers that never wait, and that a handler's panic reaches the caller.
 - That a record is refused if it's cut short or any one character is changed, which error is given, and that a resumed report is in the order of a new one.
 - Chains of saves and resumes. tests/revisions.tests compares them with a plain model through generated revisions, rewirings and repairs, and tests/timeline.tests shuts the station down between runs.
+- That the records of the first release still open.
 - The defaults: the three values of `Retry`, and that `run` has no time limit.
 - That probes are reported in the order they were added, that an `AffectedProbe` lists each pad once and in order, and the wording of reports and errors.
-- A fixture of 300,000 probes (bench/large.stet), which takes about a second, and running, saving and resuming that many (bench/resume.stet), which takes two or three. An unoptimized build, such as `stet run` makes, is far slower on very large boards, because std's `IdMap` is: about 1 s for 15,000 probes, and four times that for twice as many.
+- A fixture of 300,000 probes (bench/large.stet), which takes about a second, and running, saving and resuming that many (bench/resume.stet), which takes two or three. In a queue that large (bench/requests.stet), a request and its attempt take about 7 ms. An unoptimized build, such as `stet run` makes, is far slower on very large boards, because std's `IdMap` is: about 1 s for 15,000 probes, and four times that for twice as many.
 
 ## What's checked at run time
 - The ranges of a `Tolerance`, a `Delay` and a `Count`, wherever the compiler can't prove them of your values.

@@ -1,10 +1,25 @@
 #!/bin/sh
-# Runs README.md's example of saving and resuming, which has to print what its comments say.
+# Runs README.md's example of saving and resuming in a new project, with the permissions that
+# README.md gives. It has to print what its comments say.
 set -e
-mkdir -p tmp/readme
-sed -n '/^## Saving and resuming/,/^```$/p' README.md |
-  sed '1,2d; $d; s|fixtures/recheck|recheck|' > tmp/readme/example.stet
-sed -n 's|.*Console.print.*  // ||p' tmp/readme/example.stet > tmp/readme/expected
-stet build tmp/readme/example.stet --dev -o tmp/readme/example
-(cd tmp/readme && ./example > printed && test -s printed && diff expected printed)
-rm -r tmp/readme
+package=$PWD
+work=$(mktemp -d)
+trap 'rm -rf "$work"' EXIT
+sed -n '/^## Saving and resuming/,/^```$/p' README.md > "$work/section"
+
+cd "$work"
+stet new app tool empty
+cd app
+stet add "$package" fixtures/recheck
+echo '  may use Clock, tasks' >> package.stet
+permission=$(sed -n 's/^    may /may /p' ../section)
+sed "s|^limits src/main.stet\$|&\\
+  $permission|" package.stet > ../package.stet
+mv ../package.stet package.stet
+
+sed '1,/^```stet$/d; $d' ../section > src/main.stet
+sed -n 's|.*Console.print.*  // ||p' src/main.stet > expected
+stet build src/main.stet --dev -o example
+./example > printed
+test -s printed
+diff expected printed
