@@ -1,25 +1,19 @@
 #!/bin/sh
-# Runs README.md's example of saving and resuming in a new project, with the permissions that
-# README.md gives. It has to print what its comments say.
+# Runs README.md's example of saving and resuming, which has to print what its comments say. It's
+# built under a new project's limits, with just the permission that README.md gives.
 set -e
-package=$PWD
 work=$(mktemp -d)
 trap 'rm -rf "$work"' EXIT
 sed -n '/^## Saving and resuming/,/^```$/p' README.md > "$work/section"
+cp ./*.stet "$work"
 
 cd "$work"
-stet new app tool empty
-cd app
-stet add "$package" fixtures/recheck
-echo '  may use Clock, tasks' >> package.stet
-permission=$(sed -n 's/^    may /may /p' ../section)
-sed "s|^limits src/main.stet\$|&\\
-  $permission|" package.stet > ../package.stet
-mv ../package.stet package.stet
-
-sed '1,/^```stet$/d; $d' ../section > src/main.stet
-sed -n 's|.*Console.print.*  // ||p' src/main.stet > expected
-stet build src/main.stet --dev -o example
-./example > printed
+printf '\nlimits example/main.stet\n  may run nothing\n' >> package.stet
+sed -n 's/^    may /  may /p' section >> package.stet
+mkdir example
+sed '1,/^```stet$/d; $d; s|fixtures/recheck|recheck|' section > example/main.stet
+sed -n 's|.*Console.print.*  // ||p' example/main.stet > expected
+stet build example/main.stet --dev -o example/main
+example/main > printed
 test -s printed
 diff expected printed
