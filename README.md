@@ -131,31 +131,51 @@ For a pending probe that keeps its line, no time passes between saving and resum
 - `save` works in a task that has been canceled, but `io.save` doesn't. There, store the record inside `as_cleanup`.
 
 ## What's proved
-- A pad counts as moved exactly when it's in both revisions and its x or y differs by more than the tolerance. Comparing in the other direction finds the same moved pads, and swaps the removed and the added.
-- A probe is queued, once, exactly when one of its pads moved or was removed. The `AffectedProbe` that's worked out for it lists just those pads.
-- Every pad that a probe is linked to is on the board, and a refused probe leaves the fixture as it was.
-- The retry delay starts at `first_delay`, doubles with each failure and never exceeds `max_delay`. Each retry is scheduled with that delay, counted from the end of the failed attempt, and only that probe's next attempt changes it.
-- No attempt starts before it's due, and the one that's due first goes first, unless a requested one may start. `run` never asks to sleep past the next attempt or its time limit.
-- An attempt calls the handler that's stored for that probe, once, and unless it was interrupted, what it gave is recorded once, for that probe.
-- A pass is always recorded, even after a cancel. A fault is recorded unless the task was canceled, and then it costs no attempt, whatever its kind.
-- After an interrupted attempt, the report is as it was, and that probe is due `first_delay` after the attempt ended, or `max_delay` if that's less. That puts it behind every probe that was already due. No other probe's turn changes, and a cancel that interrupts no attempt changes none.
-- `run` checks its time limit and for a cancel before each attempt, and starts none after either. It returns with a probe still pending only for one of those two reasons.
-- No probe joins or leaves the report, and each has one outcome. It's passed only if its last attempt gave no fault, and failed only after `max_attempts` attempts.
-- A pending probe always has exactly one attempt scheduled. One that has passed or failed is never attempted again by that queue, and its line of the report never changes.
-- A request is accepted exactly when a probe of that name is pending, and then becomes the latest. Otherwise the error names the probe and gives the right reason, and nothing changes. Asking never panics.
-- A request runs no handler, changes no line of the report, adds no attempt and changes no probe's wait. The other requests keep their order. The probe's next attempt, counted or interrupted, uses up its request and no other.
-- Each attempt goes to the latest requested probe that may start. That's one that is due and, if it was interrupted, has no probe still ahead of it that was due by the end of that attempt (unless its wait runs to the end of the clock's range).
-- A record is made of the queue's settings, and each probe's line, pads, remaining wait and request, and whether it was interrupted. The JSON that holds those reads back exactly.
-- Whatever a record holds, a resumed queue has just the probes that its tolerance calls for, and no handler has been run. Once the record has been read, resuming fails exactly when a repaired probe isn't queued.
-- A line is carried over exactly when the three conditions above hold, and otherwise it's pending after 0 attempts and due at once. So a probe only counts as passed if the record says that it passed on the same pads, and none has moved, gone or come back. A line that has passed or failed keeps the places that its pads had then.
-- With nothing changed or repaired, every line is carried over, and each pending probe is due as long after resuming as it was after saving. The same probes count as interrupted, and the same ones are requested, in the same order. The waits leave out a turn at the end of the clock's range, some 18,000 years away.
+Each of these has the limits that are listed under "Where the proofs stop".
+
+**Which probes are queued**
+- A pad counts as moved exactly when it's in both revisions, and its x or y differs by more than the tolerance.
+- Comparing in the other direction finds the same moved pads, and swaps the removed and the added.
+- A probe is queued, once, exactly when one of its pads moved or was removed. Its `AffectedProbe` lists just those pads.
+- Every pad that a probe is linked to is on the board. If `add_probe` refuses a probe, the fixture stays as it was.
+
+**Running a queue**
+- No probe joins or leaves the report, and each has one outcome. It has passed only if its last attempt gave no fault, and failed only after `max_attempts` attempts.
+- A pending probe always has exactly one attempt coming. A queue never tries a probe again once it has passed or failed, and never changes its line of the report.
+- An attempt calls that probe's stored handler once. Unless it's interrupted, its result is counted once, for that probe.
+- The retry delay starts at `first_delay`, doubles with each failure and never exceeds `max_delay`. It counts from the end of the failed attempt, and no other probe's attempt changes it.
+- No attempt starts before it's due. Requests aside, the probe that's due first goes first.
+- `run` checks its time limit and for a cancel before each attempt, and starts none after either. It leaves a probe pending for no other reason.
+- `run` never asks to sleep past the next attempt or its time limit.
+
+**Cancels**
+- A pass always counts, even after a cancel.
+- A fault counts unless the task was canceled. Then the attempt is interrupted, and the report stays as it was.
+- An interrupted probe waits `first_delay`, or `max_delay` if that's less, from the end of that attempt. It stays behind every probe that was already due, even if it's requested.
+- A cancel only changes the turn of the probe that it interrupts, if there is one.
+
+**Asking for a probe to go first**
+- A request is accepted exactly when a probe of that name is pending. Otherwise the error names the probe and gives the right reason, and nothing changes.
+- Asking never panics, runs no handler, changes no line of the report and adds no attempt.
+- Each attempt goes to the probe that was requested last, of those that are due and don't have to stay behind another.
+- A probe's next attempt uses up its request, even if it's interrupted, and leaves the other requests in order.
+- A request becomes the latest, leaves the others in order and changes no probe's wait. This is proved of the function that `request_first` calls. That `request_first` keeps its result, and changes no turn or request itself, is only tested.
+
+**Saving and resuming**
+- A record holds the queue's settings. For each probe, it holds its line of the report, its pads, its remaining wait, any request and whether it was interrupted. The JSON for those reads back exactly.
+- A resumed queue has just the probes that a new one with the saved tolerance would have. Resuming runs no handler.
+- Once a record has been read, resuming fails exactly when a repaired probe isn't queued.
+- A probe keeps its line exactly when the three conditions under "Saving and resuming" above hold. Otherwise it's pending after 0 attempts, and due at once.
+- So a resumed probe has passed only if the record says that it passed on the same pads, and none of them has moved, gone or come back. Small shifts add up, since they're measured from where the pads were when it passed or failed.
+- With nothing changed or repaired, every probe keeps its line and its remaining wait. The same probes count as interrupted, and the same ones are requested, in the same order.
 
 ### Where the proofs stop
-- The proofs about queues are checked with the handlers in this project. They assume that a handler, or `handler_for`, doesn't itself make or run a queue. A handler that does is only tested.
-- They can't tell one function from another. So it's only tested that `handler_for` is called once with each `AffectedProbe`, and that what it returns is the handler that's stored.
-- They don't see inside five one-line functions, which are only tested. In handler.stet, `ask_for_handler` and `StoredHandler.call` make the calls of your code. In timing.stet, `sleep`, `is_canceled` and `may_carry_on` call Stet's `tasks`.
-- The proofs about saving and resuming meet at the record's contents. That `save` and `resume` pass those through the text, and that `resume` passes on its other arguments, is only tested.
-- They say what's true when `run` returns, and not that it ever does.
+- **A handler that sleeps is only tested.** The proofs about queues are checked with the handlers in demo/ and bench/, and not with yours. They assume that a handler doesn't use Stet's `tasks`, as it does to sleep, set a deadline, check for a cancel or run a program. They also assume that neither a handler nor `handler_for` makes or runs a queue.
+- It's only tested that `handler_for` is called once with each `AffectedProbe`, and that the handler it returns is the one that's stored and called.
+- Three one-line functions in timing.stet, which sleep and check for a cancel, are only tested.
+- The proofs cover what goes into a record, and how a queue is made from one. It's only tested that `save` and `resume` carry that through the record's text, and that `resume` uses the other arguments that you gave it.
+- The proofs say what's true when `run` returns, and not that it ever does.
+- Those about an interrupted or a saved wait leave out one that runs to the end of the clock's range, some 18,000 years away.
 
 ## What's only tested
 - That `run` comes to an end, and that each attempt starts as soon as it may. tests/timeline.tests compares every start with a plain model, through generated time limits, cancels and requests.
