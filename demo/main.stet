@@ -1,6 +1,7 @@
 // Rechecks a fixture after a board goes from revision A to B, against a pretend bench.
 
 import recheck { AffectedProbe, Fault, Fixture, Pad, Queue, Retry, Revision }
+import tasks
 
 const max_milliohms = 50
 
@@ -20,6 +21,8 @@ PretendBench is Bench {
 }
 
 fn check_contact(probe: AffectedProbe) fails Fault {
+  // Let the probe settle. If that's cut short, nothing was measured, so it mustn't pass.
+  if tasks.sleep(10ms) is not :woke { fail :busy }
   match Bench.measure(probe.name) {
     :milliohms(reading) => if reading > max_milliohms { fail :poor_contact(reading) }
     :busy => fail :busy
