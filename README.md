@@ -170,7 +170,7 @@ Each of these has the limits that are listed under "Where the proofs stop".
 - With nothing changed or repaired, every probe keeps its line and its remaining wait. The same probes count as interrupted, and the same ones are requested, in the same order.
 
 ### Where the proofs stop
-- **A handler that sleeps is only tested.** The proofs about queues are checked with the handlers in demo/ and bench/, and not with yours. They assume that a handler doesn't use Stet's `tasks`, as it does to sleep, set a deadline, check for a cancel or run a program. They also assume that neither a handler nor `handler_for` makes or runs a queue.
+- The proofs about queues are checked with the handlers in demo/, bench/ and test/, some of which wait, and not with yours. They assume that neither a handler nor `handler_for` makes or runs a queue.
 - It's only tested that `handler_for` is called once with each `AffectedProbe`, and that the handler it returns is the one that's stored and called.
 - Three one-line functions in timing.stet, which sleep and check for a cancel, are only tested.
 - The proofs cover what goes into a record, and how a queue is made from one. It's only tested that `save` and `resume` carry that through the record's text, and that `resume` uses the other arguments that you gave it.

@@ -295,13 +295,9 @@ pub fn Queue.run(edit self, time_limit: Duration = forever) uses Clock, tasks {
   // Only the caller makes a request, so one that's used up stays used up.
   claim never uses Schedule.request except [StoredHandler.call]
 
-  // It has no other waits, so the claims about the time limit and cancels cover them all.
-  claim never uses tasks except [
-    timing.sleep,
-    timing.may_carry_on,
-    timing.is_canceled,
-    StoredHandler.call,
-  ]
+  // It has no other waits of its own, so the claims about the time limit and cancels cover them
+  // all. `self` lets off the handlers that the queue holds.
+  claim never uses tasks except [timing.sleep, timing.may_carry_on, timing.is_canceled, self]
 
   // The report counts each attempt that was recorded, and no others.
   claim @schedule.total_attempts() == (old @schedule).total_attempts() + Schedule.record.calls.size
@@ -430,7 +426,7 @@ fn Queue.attempt(self, position: Size) -> Fault? {
   proved require position < @handlers.size and @report()[position].outcome == :pending
 
   // The caller has just checked its time limit and for a cancel, and a wait would make that stale.
-  claim never uses tasks except [StoredHandler.call]
+  claim never uses tasks except [self]
 
   // It calls this probe's own handler once, and returns what that gave.
   claim before StoredHandler.call(_, probe) { probe == @report()[position].probe }
