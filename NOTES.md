@@ -21,6 +21,7 @@
 14. A record never changes which probes are queued, and a damaged one is refused.
 15. A request to go first changes no line of the report, and gives no probe an extra attempt.
 16. Making a request leaves the other probes in the same order among themselves.
+17. After a stop, no further probe is pressed and none loses an attempt, whether handlers block or wait. README.md gives the limits on how soon a stop is noticed.
 
 ## Other rules
 - Pads and probes are matched by their exact names, including case. A renamed pad counts as removed and added, so its probes are queued.
@@ -35,7 +36,7 @@
 - A delay counts from the end of the failed attempt. A retry may start later than that, if another handler is running.
 - If `max_delay` is less than `first_delay`, every delay is `max_delay`.
 - A time limit never interrupts a handler. If probes are still pending, `run` waits out the whole limit, and a limit of zero or less runs nothing.
-- An attempt is interrupted if its handler fails when the caller's task has been canceled or is past its deadline. It isn't counted, and the probe's line of the report stays as it was. A fault after a deadline that the handler set for itself does count.
+- An attempt is interrupted if its handler fails when the caller's task has been canceled or is past its deadline, or a stop arrives as the other tasks then take their turns. It isn't counted, and the probe's line of the report stays as it was. A fault after a deadline that the handler set for itself does count.
 - An interrupted probe waits `first_delay`, or `max_delay` if that's less, however often it has failed or been interrupted. The wait counts from the end of the interrupted attempt, and a later run honors it. The probe then takes its turn as a retry does.
 - An interruption neither advances nor resets the doubling, which goes only by the number of counted failures.
 - A cancel that comes between attempts, or during a wait for one, changes no probe's turn.

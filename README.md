@@ -59,6 +59,14 @@ demo/main.stet does that with a pretend bench, and shows all three outcomes:
 
     stet build demo/main.stet -o tmp/demo && tmp/demo
 
+## Stopping a run
+To stop a run, cancel its task: with a deadline, `tasks.cancel_when`, `tasks.race`, or `sockets.until_signal` for Ctrl-C. No further probe is then pressed, and none loses an attempt. A handler that blocks, as a hardware driver does, can't be cut short, so the run ends when it does. Its pass counts, and its fault doesn't.
+
+Some stops can't be noticed in time. Until one is, probes are still pressed and their faults count.
+- **Any stop can take about 2 ms to be noticed,** since timers and signals are only checked every millisecond. That's enough for thousands of handlers that fail at once. So if your stop also makes the fixture refuse, have a handler that's refused sleep for a few milliseconds before it fails.
+- **The task that raises a stop can't run while a handler blocks.** So have it wait for one thing, such as a timer or a key, and then end. If it waits again first, more probes may be pressed meanwhile. The same goes for a stop that's passed along a long chain of tasks, though races that are nested three deep are fine.
+- **A stop that comes while another task is blocking can be noticed late,** if other tasks block without a rest. Three queues that run at once are fine, but eight aren't.
+
 ## Asking for a probe to go first
 `queue.request_first("P3")` has P3 tried at the first opportunity, ahead of the probes that are waiting their turn. It runs no handler, and the report keeps its lines and their order.
 
@@ -172,7 +180,7 @@ Each of these has the limits that are listed under "Where the proofs stop".
 ### Where the proofs stop
 - The proofs about queues are checked with the handlers in demo/, bench/ and test/, some of which wait, and not with yours. They assume that neither a handler nor `handler_for` makes or runs a queue.
 - It's only tested that `handler_for` is called once with each `AffectedProbe`, and that the handler it returns is the one that's stored and called.
-- Three one-line functions in timing.stet, which sleep and check for a cancel, are only tested.
+- The functions in timing.stet that sleep, give other tasks their turns and check for a cancel are only tested.
 - The proofs cover what goes into a record, and how a queue is made from one. It's only tested that `save` and `resume` carry that through the record's text, and that `resume` uses the other arguments that you gave it.
 - The proofs say what's true when `run` returns, and not that it ever does.
 - Those about an interrupted or a saved wait leave out one that runs to the end of the clock's range, some 18,000 years away.
@@ -180,7 +188,8 @@ Each of these has the limits that are listed under "Where the proofs stop".
 ## What's only tested
 - That `run` comes to an end, and that each attempt starts as soon as it may. tests/timeline.tests compares every start with a plain model, through generated time limits, cancels and requests.
 - That over several interrupted runs, each probe is tried once before any is tried again, whichever of them hang. The proofs are about one run at a time.
-- That every probe settles with a meter that loses calls and replies, that a cancel gets through between handlers that never wait, and that a handler's panic reaches the caller.
+- That a stop gets through between handlers that block. The proofs start from the moment that it has reached the run's task. test/stops.stet tries each kind of stop on the real clock, with up to three queues at once.
+- That every probe settles with a meter that loses calls and replies, and that a handler's panic reaches the caller.
 - That a record is refused if it's cut short or any one character is changed, which error is given, and that a resumed report is in the order of a new one.
 - Chains of saves and resumes. tests/revisions.tests compares them with a plain model through generated revisions, rewirings and repairs, and tests/timeline.tests shuts the station down between runs.
 - That the records of the first release still open.

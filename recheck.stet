@@ -15,7 +15,7 @@ import ./record { Line, Record }
 import ./retry
 import ./revision
 import ./schedule { Schedule }
-import ./timing
+import ./timing { Lookout }
 
 pub type Pad = revision.Pad
 pub type Tolerance = revision.Tolerance
@@ -297,7 +297,7 @@ pub fn Queue.run(edit self, time_limit: Duration = forever) uses Clock, tasks {
 
   // It has no other waits of its own, so the claims about the time limit and cancels cover them
   // all. `self` lets off the handlers that the queue holds.
-  claim never uses tasks except [timing.sleep, timing.may_carry_on, timing.is_canceled, self]
+  claim never uses tasks except [timing.sleep, Lookout.may_carry_on, Lookout.is_canceled, self]
 
   // The report counts each attempt that was recorded, and no others.
   claim @schedule.total_attempts() == (old @schedule).total_attempts() + Schedule.record.calls.size
@@ -332,7 +332,7 @@ pub fn Queue.run(edit self, time_limit: Duration = forever) uses Clock, tasks {
     last timing.now returned now
       and now < end_of(time_limit)
       and (after timing.sleep returned _ { timing.now called })
-      and (after timing.may_carry_on returned _ { timing.now called })
+      and (after Lookout.may_carry_on returned _ { timing.now called })
       and (after Queue.attempt returned _ { timing.now called })
   }
 
@@ -353,18 +353,18 @@ pub fn Queue.run(edit self, time_limit: Duration = forever) uses Clock, tasks {
   // A fault is only counted if the task still wasn't canceled when the handler ended.
   claim before Schedule.record(_, _, fault, _) {
     fault is none
-      or (last timing.is_canceled returned false
-        and after Queue.attempt returned _ { timing.is_canceled called })
+      or (last Lookout.is_canceled returned false
+        and after Queue.attempt returned _ { Lookout.is_canceled called })
   }
 
   // A pass is never thrown away, and a fault only is after a cancel.
   claim after Queue.attempt returned none { Schedule.record called }
   claim after Queue.attempt returned some(_) {
-    Schedule.record called or timing.is_canceled returned true
+    Schedule.record called or Lookout.is_canceled returned true
   }
 
   // A probe whose attempt was interrupted isn't left at the front, to hold up the next run too.
-  claim not timing.is_canceled returned true
+  claim not Lookout.is_canceled returned true
     or (last Queue.attempt(_, position) returned _
       and last timing.now returned ended
       and (after Queue.attempt returned _ { timing.now called })
@@ -379,7 +379,7 @@ pub fn Queue.run(edit self, time_limit: Duration = forever) uses Clock, tasks {
     last Queue.attempt(_, position) returned some(_)
       and turn.position == position
       and Queue.attempt.calls.size == Schedule.record.calls.size + 1
-      and last timing.is_canceled returned true
+      and last Lookout.is_canceled returned true
       and Schedule.postpone never called
   }
 
@@ -388,19 +388,20 @@ pub fn Queue.run(edit self, time_limit: Duration = forever) uses Clock, tasks {
 
   // No attempt starts once a cancel has arrived.
   claim before Queue.attempt(_, _) {
-    last timing.may_carry_on returned true
-      and (after timing.sleep returned _ { timing.may_carry_on called })
-      and (after Queue.attempt returned _ { timing.may_carry_on called })
+    last Lookout.may_carry_on returned true
+      and (after timing.sleep returned _ { Lookout.may_carry_on called })
+      and (after Queue.attempt returned _ { Lookout.may_carry_on called })
   }
 
   // It only leaves a probe pending at the time limit, or after a cancel.
   claim @is_done()
     or (last timing.now returned now and now >= end_of(time_limit))
-    or timing.may_carry_on returned false
-    or timing.is_canceled returned true
+    or Lookout.may_carry_on returned false
+    or Lookout.is_canceled returned true
 
   deadline = timing.now() + time_limit
-  while @schedule.next() is some(earliest) and timing.may_carry_on() {
+  var lookout = Lookout()
+  while @schedule.next() is some(earliest) and lookout.may_carry_on() {
     now = timing.now()
     if now >= deadline { return }
     if now < earliest.due {
@@ -410,14 +411,15 @@ pub fn Queue.run(edit self, time_limit: Duration = forever) uses Clock, tasks {
 
     turn = @schedule.requested_turn(now) else earliest
     fault = @attempt(turn.position)
+    ended = timing.now()
 
     // A cancel breaks the handler's waits, so this fault may say nothing about the probe.
-    if fault is not none and timing.is_canceled() {
-      @schedule.postpone(turn, timing.now())
+    if fault is not none and lookout.is_canceled() {
+      @schedule.postpone(turn, ended)
       return
     }
 
-    @schedule.record(turn, fault, timing.now())
+    @schedule.record(turn, fault, ended)
   }
 }
 

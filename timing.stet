@@ -3,6 +3,14 @@
 
 import tasks
 
+// A stop is raised by another task, and takes a turn for each task that passes it on: two for
+// `cancel_when`, three for a race, and more if those are nested. Until then, this one isn't
+// canceled.
+const turns_for_a_stop = 8
+
+// While tasks are busy, the runtime only checks its timers and signals about this often.
+const poll_interval = 1ms
+
 pub fn now() -> MonotonicTime uses Clock {
   claim Clock.monotonic returned result
 
@@ -12,8 +20,45 @@ pub fn now() -> MonotonicTime uses Clock {
 // This may end early, so look at the clock again afterward.
 pub fn sleep(time: Duration) uses tasks { _ = tasks.sleep(time) }
 
-// Whether this task has been canceled, or is past its deadline.
-pub fn is_canceled() -> Bool uses tasks { tasks.is_canceled() }
+// Watches for a stop during one run. It remembers when it last gave other tasks their turns, so
+// that quick handlers don't each pay for that.
+pub type Lookout { gave_way_at: MonotonicTime }
 
-// Gives other tasks a turn, and returns false if this one has been canceled.
-pub fn may_carry_on() -> Bool uses tasks { tasks.yield_now() }
+pub fn Lookout.new() -> Lookout { Lookout { gave_way_at: MonotonicTime.distant_past() } }
+
+// Whether this task is canceled or past its deadline, once any stop that's on its way has arrived.
+pub fn Lookout.is_canceled(edit self) -> Bool uses Clock, tasks {
+  @catch_up()
+  tasks.is_canceled()
+}
+
+// The opposite, for before an attempt. It doesn't call `is_canceled`, whose calls the claims on
+// `run` take to be about a fault.
+pub fn Lookout.may_carry_on(edit self) -> Bool uses Clock, tasks {
+  @catch_up()
+  not tasks.is_canceled()
+}
+
+fn Lookout.catch_up(edit self) uses Clock, tasks {
+  if Clock.monotonic() - @gave_way_at < poll_interval { return }
+  give_way()
+  @gave_way_at = Clock.monotonic()
+}
+
+// Gives other tasks enough turns to pass a stop on. `tasks.yield_now` gives them one at most, and
+// a real sleep would make every attempt late.
+fn give_way() uses Clock, tasks {
+  // The first count is longer, so that a queue that was kept waiting by this one goes next.
+  var turns_left = 2 * turns_for_a_stop, slow_turns = 0
+  while turns_left > 0 and slow_turns < turns_for_a_stop {
+    start = Clock.monotonic()
+    if tasks.sleep(0s) is not :woke { return }
+    turns_left -= 1
+
+    // Another task blocked, and a stop may have come meanwhile, so the count starts again.
+    if Clock.monotonic() - start >= poll_interval {
+      turns_left = turns_for_a_stop
+      slow_turns += 1
+    }
+  }
+}
