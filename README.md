@@ -65,7 +65,7 @@ To stop a run, cancel its task: with a deadline, `tasks.cancel_when`, `tasks.rac
 Some stops can't be noticed in time. Until one is, probes are still pressed and their faults count.
 - **Any stop can take about 2 ms to be noticed,** since timers and signals are only checked every millisecond. That's enough for thousands of handlers that fail at once. So if your stop also makes the fixture refuse, have a handler that's refused sleep for a few milliseconds before it fails.
 - **The task that raises a stop can't run while a handler blocks.** So have it wait for one thing, such as a timer or a key, and then end. If it waits again first, more probes may be pressed meanwhile. The same goes for a stop that's passed along a long chain of tasks, though races that are nested three deep are fine.
-- **A stop that comes while another task is blocking can be noticed late,** if other tasks block without a rest. Three queues that run at once are fine, but eight aren't.
+- **A stop that comes while another task is blocking can be noticed late,** if other tasks block without a rest. That's so of many queues that run at once, though four are fine.
 
 ## Asking for a probe to go first
 `queue.request_first("P3")` has P3 tried at the first opportunity, ahead of the probes that are waiting their turn. It runs no handler, and the report keeps its lines and their order.
@@ -188,7 +188,7 @@ Each of these has the limits that are listed under "Where the proofs stop".
 ## What's only tested
 - That `run` comes to an end, and that each attempt starts as soon as it may. tests/timeline.tests compares every start with a plain model, through generated time limits, cancels and requests.
 - That over several interrupted runs, each probe is tried once before any is tried again, whichever of them hang. The proofs are about one run at a time.
-- That a stop gets through between handlers that block. The proofs start from the moment that it has reached the run's task. test/stops.stet tries each kind of stop on the real clock, with up to three queues at once.
+- That a stop gets through between handlers that block. The proofs start from the moment that it has reached the run's task. test/stops.stet tries each kind of stop on the real clock, with up to four queues at once.
 - That every probe settles with a meter that loses calls and replies, and that a handler's panic reaches the caller.
 - That a record is refused if it's cut short or any one character is changed, which error is given, and that a resumed report is in the order of a new one.
 - Chains of saves and resumes. tests/revisions.tests compares them with a plain model through generated revisions, rewirings and repairs, and tests/timeline.tests shuts the station down between runs.

@@ -48,17 +48,21 @@ fn Lookout.catch_up(edit self) uses Clock, tasks {
 // Gives other tasks enough turns to pass a stop on. `tasks.yield_now` gives them one at most, and
 // a real sleep would make every attempt late.
 fn give_way() uses Clock, tasks {
-  // The first count is longer, so that a queue that was kept waiting by this one goes next.
-  var turns_left = 2 * turns_for_a_stop, slow_turns = 0
-  while turns_left > 0 and slow_turns < turns_for_a_stop {
-    start = Clock.monotonic()
-    if tasks.sleep(0s) is not :woke { return }
-    turns_left -= 1
-
-    // Another task blocked, and a stop may have come meanwhile, so the count starts again.
-    if Clock.monotonic() - start >= poll_interval {
-      turns_left = turns_for_a_stop
-      slow_turns += 1
-    }
+  // If another task blocks, a stop may come meanwhile, so the count starts again. It's shorter each
+  // time, so that among queues that run at once, the one that has waited longest goes next.
+  for restarts_left in reverse 0..turns_for_a_stop {
+    if give_turns(turns_for_a_stop + 2 * restarts_left) == :done { return }
   }
+}
+
+type TurnsEnd = done | another_blocked
+
+fn give_turns(count: Int) -> TurnsEnd uses Clock, tasks {
+  for _ in 0..count {
+    start = Clock.monotonic()
+    if tasks.sleep(0s) is not :woke { break }
+    if Clock.monotonic() - start >= poll_interval { return :another_blocked }
+  }
+
+  :done
 }

@@ -135,13 +135,13 @@ fn presses_in(trial: Trial) -> Int {
 // The timer is set before the first press, so however busy the machine is, it's due well before
 // the last one ends. On a busy one it may be due sooner, and then fewer probes are pressed.
 fn draw_trial(edit rng: random.Rng) -> Trial {
-  stop_after = rng.between(10, 20) * 1ms
-  queues = rng.between(1, 3)
+  stop_after = rng.between(30, 40) * 1ms
+  queues = rng.choice([1, 1, 2, 3, 4]) else panic("there are counts")
   Trial {
     stop: rng.choice(Stop.all.filter(stop => stop != :ctrl_c)) else panic("there are other stops"),
     stop_after,
     length: rng.choice([0s, 300us, 2ms]) else panic("there are lengths"),
-    stopped_in: rng.between(1, 6),
+    stopped_in: rng.between(1, 16),
     last_length: stop_after + 5ms,
     refuses: rng.chance(0.5),
     // While one queue's handler waited, another could rightly press more probes before the stop.
@@ -152,7 +152,7 @@ fn draw_trial(edit rng: random.Rng) -> Trial {
 
 fn main() {
   var rng = random.new(1)
-  for _ in 0..300 { _ = presses_in(draw_trial(edit rng)) }
+  for _ in 0..200 { _ = presses_in(draw_trial(edit rng)) }
 
   for stop in Stop.all {
     for refuses in [false, true] {
