@@ -63,6 +63,13 @@ pub spec fn still_fits(
   }
 }
 
+// Whether this pad counted as moved from the fixture's own board when the footprint was taken.
+pub spec fn shows_as_moved(pads: Footprint, pad: Str, tolerance: Int) -> Bool {
+  pads.get(pad) is some(site)
+    and site.revised is not none
+    and not is_near(site.built, site.revised, tolerance)
+}
+
 spec fn place_of(name: Str, revision: Revision) -> Place? {
   if revision.pad(name) is some(pad) { Place { x: pad.x, y: pad.y } } else { none }
 }

@@ -58,6 +58,18 @@ pub unique type Queue {
   claim every j in 0..@handlers.size {
     every i in 0..j { @handlers[i].made_for.name != @handlers[j].made_for.name }
   }
+  // A pending probe's footprint shows as moved just the pads that its handler is told of, and the
+  // probe keeps it once it passes or fails. So no line stands for a moved pad that was left out.
+  claim every position, stored in @handlers {
+    every pad: Text {
+      was_told = footprint.shows_as_moved(@footprints[position], pad, @tolerance)
+      if stored.made_for.moved.has(pad) {
+        was_told
+      } else {
+        not was_told or @schedule.rechecks[position].outcome != :pending
+      }
+    }
+  }
 
 // Runs `work`, which may make and run queues. Their handlers last until it returns, and use the
 // providers that surround this call.

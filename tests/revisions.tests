@@ -116,6 +116,9 @@ test "lines are carried over just when a plain model says" (events: List<Event>,
   )
   var model = resumed([], station.fixture().affected_by(station.revision(), tolerance), station, [])
 
+  // What each probe's handler was told, in the last queue in which the probe was pending.
+  var last_told = Map<Text, AffectedProbe>()
+
   for event in events {
     station.apply(event)
     (fixture, revised) = (station.fixture(), station.revision())
@@ -131,6 +134,17 @@ test "lines are carried over just when a plain model says" (events: List<Event>,
         told.push(probe)
         () => answer(is_good)
       }, repaired)
+
+      // Whatever the model says, a pass covers every pad that now counts as moved or removed.
+      for position, probe in told {
+        outcome = queue.report()[position].outcome
+        if outcome == :pending { last_told[probe.name] = probe }
+        if outcome == :passed {
+          checked = last_told.get(probe.name) else panic("a probe is pending before it passes")
+          expect probe.moved.all(pad => checked.moved.has(pad))
+          expect probe.removed.all(pad => checked.removed.has(pad))
+        }
+      }
 
       expect told == queued and queue.report() == model.map(entry => entry.line)
 
