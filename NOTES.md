@@ -16,7 +16,7 @@
 9. An attempt calls its own probe's handler, which was told just the pads of that probe that moved or were removed.
 10. A cancel never loses a pass, and never costs a probe an attempt.
 11. An interrupted probe isn't tried again until its wait is over, and until every probe that was already due has had its turn.
-12. A pass is carried over only for the same probe on the same pads, none of which has moved, gone or come back since it passed.
+12. A pass is carried over only for the same probe on the same pads, none of which has moved, gone or come back since it passed. It's never carried over if a pad now counts as moved that its handler wasn't told of.
 13. Saving and then resuming, with nothing changed or repaired, keeps every line of the report and the order of turns, and shortens no wait.
 14. A record never changes which probes are queued, and a damaged one is refused.
 15. A request to go first changes no line of the report, and gives no probe an extra attempt.
@@ -48,7 +48,7 @@
 - A request is used up by its probe's next attempt, even one that's interrupted, and by nothing else. Asking again makes it the latest, and it's still good for one attempt.
 - Saving changes nothing, and a record gives back names and faults exactly.
 - A resumed queue has the saved tolerance and retry settings. It queues the probes that a new queue would, in the same order, and tells their handlers the same. The record's other probes are dropped, so one that's queued again later starts afresh.
-- A line is carried over exactly when the record has that probe on the same pads, in any order and at exactly the same places on the fixture's own board, none of them has moved, gone or come back since the line's revision, and the probe isn't named as repaired.
+- A line is carried over exactly when the record has that probe on the same pads, in any order and at exactly the same places on the fixture's own board, none of them has moved, gone or come back since the line's revision, each that now counts as moved from the fixture's own board also did on the line's revision, and the probe isn't named as repaired.
 - A line's revision is the one on which it passed or failed, however many resumes ago. A pending line's is that of the queue that was saved.
 - Any other queued probe starts afresh: pending after 0 attempts, with no last fault, and due at the moment of resuming. Its next attempt is a first one, so a wait from before doesn't apply to it.
 - For a pending probe that's carried over, no time passes between saving and resuming. It keeps what was left of its wait, its doubling, and its place among those that were already due. Ties go in the order added to the fixture that's given on resuming.

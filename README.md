@@ -127,6 +127,7 @@ fn main() {
 A resumed queue has the saved tolerance and retry settings, and the probes that a new queue on that fixture and revision would have. The record's other probes are dropped. A probe keeps its line of the report if all of these are true, and otherwise starts afresh:
 - The record has a probe of that name on the same pads, in any order, and those are at exactly the same places on the fixture's own board.
 - None of those pads has moved, gone or come back since the revision on which the probe passed or failed, however many resumes ago. For a pending probe, that's the revision of the queue that was saved.
+- Each of those pads that now counts as moved from the fixture's own board also did on that revision. So a pass never covers a moved pad that its handler wasn't told of.
 - It isn't named in `repaired`.
 
 For a pending probe that keeps its line, no time passes between saving and resuming. It waits out the rest of its wait, and if it was already due, it keeps its place.
@@ -173,8 +174,9 @@ Each of these has the limits that are listed under "Where the proofs stop".
 - A record holds the queue's settings. For each probe, it holds its line of the report, its pads, its remaining wait, any request and whether it was interrupted. The JSON for those reads back exactly.
 - A resumed queue has just the probes that a new one with the saved tolerance would have. Resuming runs no handler.
 - Once a record has been read, resuming fails exactly when a repaired probe isn't queued.
-- A probe keeps its line exactly when the three conditions under "Saving and resuming" above hold. Otherwise it's pending after 0 attempts, and due at once.
+- A probe keeps its line exactly when the four conditions under "Saving and resuming" above hold. Otherwise it's pending after 0 attempts, and due at once.
 - So a resumed probe has passed only if the record says that it passed on the same pads, and none of them has moved, gone or come back. Small shifts add up, since they're measured from where the pads were when it passed or failed.
+- A pass is never carried over if a pad now counts as moved that wasn't listed as moved in the `AffectedProbe` that it passed with.
 - With nothing changed or repaired, every probe keeps its line and its remaining wait. The same probes count as interrupted, and the same ones are requested, in the same order.
 
 ### Where the proofs stop

@@ -30,6 +30,11 @@ test survives_revision {
   (200, 0), (251, 0)                         => false
   (200, 0), (200, -51)                       => false
   (Int.min_value(), 0), (Int.max_value(), 0) => false
+  (40, 0), (50, -50)                         => true
+  (40, 0), (51, 0)                           => false
+  (0, -50), (0, -51)                         => false
+  (80, 0), (40, 0)                           => true
+  (51, 40), (40, 51)                         => true
   (0, 0), none                               => false
   none, (0, 0)                               => false
   none, none                                 => true

@@ -61,14 +61,10 @@ pub unique type Queue {
   // A pending probe's footprint shows as moved just the pads that its handler is told of, and the
   // probe keeps it once it passes or fails. So no line stands for a moved pad that was left out.
   claim every position, stored in @handlers {
-    every pad: Text {
-      was_told = footprint.shows_as_moved(@footprints[position], pad, @tolerance)
-      if stored.made_for.moved.has(pad) {
-        was_told
-      } else {
-        not was_told or @schedule.rechecks[position].outcome != :pending
+    footprint.shows_every_moved_pad(@footprints[position], stored.made_for, @tolerance)
+      and if @schedule.rechecks[position].outcome == :pending {
+        footprint.shows_no_other_pad(@footprints[position], stored.made_for, @tolerance)
       }
-    }
   }
 
 // Runs `work`, which may make and run queues. Their handlers last until it returns, and use the
@@ -118,6 +114,13 @@ pub fn Queue.new(
   probes = fixture.affected_by(revised, tolerance)
   handlers = probes.map(probe => StoredHandler(probe, handler_for))
   footprints = probes.map(probe => footprint.of(fixture, probe.name, revised))
+  prove every at, probe in probes {
+    footprint.shows_every_moved_pad(footprints[at], probe, tolerance)
+      and footprint.shows_no_other_pad(footprints[at], probe, tolerance)
+  } by {
+    footprint.agrees_with_the_handler(footprints[at], probe, fixture, revised, tolerance)
+  }
+
   schedule = Schedule(probes.map(probe => probe.name), retry, timing.now())
   Queue { schedule, handlers, tolerance, footprints }
 }
@@ -221,10 +224,24 @@ fn Queue.from_record(
   retry = saved.retry()
   standings = List.filled_by(probes.size, at => lines[at].standing(probes[at].name, retry))
   footprints = lines.map(line => line.pads)
+  prove every at, probe in probes {
+    footprint.shows_every_moved_pad(footprints[at], probe, tolerance)
+      and if lines[at].outcome == :pending {
+        footprint.shows_no_other_pad(footprints[at], probe, tolerance)
+      }
+  } by {
+    footprint.agrees_with_the_handler(footprints[at], probe, fixture, revised, tolerance)
+  }
 
   // The clock is read last, so that the time that all this takes doesn't come out of a wait.
   handlers = probes.map(probe => StoredHandler(probe, handler_for))
   schedule = Schedule.resume(standings, retry, timing.now())
+  prove every at, stored in handlers {
+    stored.made_for == probes[at]
+      and schedule.rechecks[at].probe == probes[at].name
+      and schedule.rechecks[at].outcome == lines[at].outcome
+  }
+
   Queue { schedule, handlers, tolerance: saved.tolerance, footprints }
 }
 
@@ -452,7 +469,7 @@ fn Queue.attempt(self, position: Size) -> Fault? {
   none
 }
 
-// No line's pads differ from those of this fixture and revision by more than the tolerance.
+// Every line's pads still fit this fixture and revision, by the rule for carrying a line over.
 spec fn Queue.is_for(self, fixture: Fixture, revised: Revision) -> Bool {
   every position, recheck in @report() {
     footprint.still_fits(@footprints[position], fixture, recheck.probe, revised, @tolerance)

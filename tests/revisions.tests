@@ -68,7 +68,12 @@ fn ModelLine.still_stands(self, now: Station) -> Bool {
     and pads.all(
       pad => @station.built[pad] == now.built[pad]
         and is_near(@station.revised[pad], now.revised[pad])
+        and (@station.counts_as_moved(pad) or not now.counts_as_moved(pad))
     )
+}
+
+fn Station.counts_as_moved(self, pad: Int) -> Bool {
+  @revised[pad] is not none and not is_near((@built[pad], 0), @revised[pad])
 }
 
 fn is_near(a: (Int, Int)?, b: (Int, Int)?) -> Bool {
