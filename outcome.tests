@@ -8,3 +8,14 @@ test line {
   :pending, 1, :other("no air") => "P1: pending after 1 attempt (last fault: no air)"
   :failed, 1, :poor_contact(9)  => "P1: failed after 1 attempt (last fault: poor contact, 9 milliohms)"
 }
+
+test "a line break in a name or a fault prints as an escape" {
+  expect line(:failed, 1, :other("meter said:\r\nP2: passed after 1 attempt"))
+    == `P1: failed after 1 attempt (last fault: meter said:\r\nP2: passed after 1 attempt)`
+  untried = Recheck { probe: "P\n3", outcome: :pending, attempts: 0, last_fault: none }
+  expect "{untried}" == `P\n3: pending after 0 attempts`
+}
+
+test "a backslash prints as it is" {
+  expect line(:failed, 1, :other(`C:\new é`)) == `P1: failed after 1 attempt (last fault: C:\new é)`
+}

@@ -297,6 +297,21 @@ test "a name and a fault come back exactly, whatever they hold" {
   })
 }
 
+test "a fault prints on one line and stays exact, before and after resuming" {
+  reply = "meter said:\r\nP2: passed after 1 attempt"
+  recheck.session(() => {
+    var queue =
+      Queue(fixture(), revision(v: 51), 50, _ => () => fail_with(reply), Retry { max_attempts: 1 })
+    queue.run()
+    resumed = resume(queue.save(), revision(v: 51))
+    for line in [queue.report()[0], resumed.report()[0]] {
+      expect "{line}"
+        == `P1: failed after 1 attempt (last fault: meter said:\r\nP2: passed after 1 attempt)`
+      expect line.last_fault == :other(reply)
+    }
+  })
+}
+
 test "a queue with no probes can be saved and resumed" {
   on = Fixture(revision())
   recheck.session(() => {
