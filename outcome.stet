@@ -27,7 +27,16 @@ pub data Recheck { probe: Text, outcome: Outcome, attempts: Int, last_fault: Fau
 
 Recheck is Shown {
   fn text(self) -> Text {
+    claim is_one_line(result)
+
     line = "{@probe}: {@outcome.name} after {@attempts.with_noun("attempt", "attempts")}"
     if @last_fault is some(fault) { "{line} (last fault: {fault})" } else { line }
+  }
+}
+
+// It has no control character, line separator or paragraph separator.
+spec fn is_one_line(text: Str) -> Bool {
+  every code in utf8_chars(text) {
+    code > 0x1f and not (0x7f <= code <= 0x9f) and code != 0x2028 and code != 0x2029
   }
 }

@@ -1,3 +1,5 @@
+import unicode
+
 fn line(outcome: Outcome, attempts: Int, last_fault: Fault?) -> Text {
   "{Recheck { probe: "P1", outcome, attempts, last_fault }}"
 }
@@ -18,4 +20,29 @@ test "a line break in a name or a fault prints as an escape" {
 
 test "a backslash prints as it is" {
   expect line(:failed, 1, :other(`C:\new é`)) == `P1: failed after 1 attempt (last fault: C:\new é)`
+}
+
+fn needs_a_visible_form(c: Char) -> Bool {
+  unicode.category(c) is :control | :line_separator | :paragraph_separator
+}
+
+test "any line prints as one line" (recheck: Recheck) {
+  expect not "{recheck}".char_list().any(needs_a_visible_form)
+}
+
+// Unicode has no control characters or line separators beyond this range.
+test "each control character and line separator has a form of its own, and other text is left alone" {
+  var forms = Set<Text>()
+  for n in 0..0x3000 {
+    c = Char.of(u32(n)) else panic("these are all characters")
+    printed = "{Recheck { probe: "{c}", outcome: :failed, attempts: 1, last_fault: :other("{c}") }}"
+    (form, rest) = printed.cut_text(": failed")
+    expect rest == " after 1 attempt (last fault: {form})" and not forms.has(form)
+    forms.add(form)
+    if needs_a_visible_form(c) {
+      expect not form.is_empty() and form.bytes.all(byte => byte is '!'..='~')
+    } else {
+      expect form == "{c}"
+    }
+  }
 }
