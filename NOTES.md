@@ -22,6 +22,7 @@
 15. A request to go first changes no line of the report, and gives no probe an extra attempt.
 16. Making a request leaves the other probes in the same order among themselves.
 17. After a stop, no further probe is pressed and none loses an attempt, whether handlers block or wait. README.md gives the limits on how soon a stop is noticed.
+18. A line of the report always prints as one line.
 
 ## Other rules
 - Pads and probes are matched by their exact names, including case. A renamed pad counts as removed and added, so its probes are queued.

@@ -46,6 +46,7 @@ fn main() {
 | `Queue.resume(record, fixture, revised, handler_for, repaired)` | Makes a queue that carries on from a record. `repaired` is an optional list of probes' names. |
 
 - A handler fails with `:poor_contact(milliohms)`, `:busy` or `:other(reason)`. It has to fail if a wait is cut short before it has measured, since returning counts as a pass even after a cancel.
+- A line of the report always prints as one line. In its name and fault, a line feed is shown as `\n`, a carriage return as `\r` and a tab as `\t`, and any other control character or line separator by its number, as in `\u{1b}`. Other text prints as it is, even a backslash. The line's `probe` and `last_fault` stay exact, so they aren't escaped if you print them yourself.
 - A deadline or a cancel, such as a watchdog's, interrupts a handler that's stuck in a wait. That attempt isn't counted. Its probe waits `first_delay` (or `max_delay`, if that's less), and the probes that were already due go ahead of it. So a handler that's slower than the deadline doesn't hold up the others, but its probe stays pending, and is pressed again after each wait, with no limit.
 - To work in slices, use `time_limit` and not `tasks.within`. A deadline also interrupts a good handler that starts just before it, and if runs follow each other at once, that probe's wait can end just before a deadline every time. So under a watchdog, give `run` a time limit that leaves room for your slowest handler, as in `tasks.within(10s, () => queue.run(7s))` for one that takes 2 s.
 - A loop around `run` should stop once `tasks.is_canceled()`, or it spins.
@@ -156,6 +157,9 @@ Each of these has the limits that are listed under "Where the proofs stop".
 - No attempt starts before it's due. Requests aside, the probe that's due first goes first.
 - `run` checks its time limit and for a cancel before each attempt, and starts none after either. It leaves a probe pending for no other reason.
 - `run` never asks to sleep past the next attempt or its time limit.
+
+**Printing**
+- A printed line of the report has no control character or line separator in it. How those are shown, and that other text is left alone, is only tested.
 
 **Cancels**
 - A pass always counts, even after a cancel.

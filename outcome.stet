@@ -30,7 +30,40 @@ Recheck is Shown {
     claim is_one_line(result)
 
     line = "{@probe}: {@outcome.name} after {@attempts.with_noun("attempt", "attempts")}"
-    if @last_fault is some(fault) { "{line} (last fault: {fault})" } else { line }
+    on_one_line(if @last_fault is some(fault) { "{line} (last fault: {fault})" } else { line })
+  }
+}
+
+// Escapes control characters and line separators, so that text from a meter can't pass for another
+// probe's line. A backslash is left alone, so this can't be undone.
+fn on_one_line(text: Str) -> Text {
+  claim is_one_line(result)
+
+  // Most lines need no escapes, and this is quicker than the loop.
+  if text.char_list().all(c => c is ' '..='~') { return text }
+
+  var shown = ""
+  for c in text.chars {
+    invariant is_one_line(shown)
+
+    spec before = shown
+    form = visible_form(c)
+    shown.add(form)
+    proof utf8_chars_join(before, form)
+  }
+
+  shown
+}
+
+fn visible_form(c: Char) -> Text {
+  claim is_one_line(result)
+
+  match c {
+    '\n' => `\n`
+    '\r' => `\r`
+    '\t' => `\t`
+    '\u{0}'..='\u{1f}' | '\u{7f}'..='\u{9f}' | '\u{2028}' | '\u{2029}' => "\\u\{{Int(c).hex(1)}}"
+    else => "{c}"
   }
 }
 

@@ -18,6 +18,11 @@ test "a line break in a name or a fault prints as an escape" {
   expect "{untried}" == `P\n3: pending after 0 attempts`
 }
 
+test "other control characters and line separators print as escapes too" {
+  expect line(:failed, 1, :other("\t\u{0}\u{1b}\u{85}\u{2028}"))
+    == `P1: failed after 1 attempt (last fault: \t\u{0}\u{1b}\u{85}\u{2028})`
+}
+
 test "a backslash prints as it is" {
   expect line(:failed, 1, :other(`C:\new é`)) == `P1: failed after 1 attempt (last fault: C:\new é)`
 }
