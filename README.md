@@ -53,12 +53,24 @@ fn main() {
 - `retry` is optional, and defaults to `Retry { first_delay: 1s, max_delay: 30s, max_attempts: 5 }`.
 - A tolerance can't be negative, a delay must be more than zero, and there's at least one attempt. Breaking one of those panics, so check settings from outside with `Tolerance.of`, `Delay.of` and `Count.of`.
 - A queue can be moved but not copied, so pass it with `edit` to a function that runs it. To keep a report, write `copy queue.report()`.
-- Each handler gets its own copy of whatever it uses from inside `session`. So make anything large that handlers read, such as a `Revision`, before you call `session`, and they'll share it. If it reaches them through a function's parameter, as `revised` might, begin that function with `from revised`.
 - If handlers use a port of yours, put its `with` around `session`, and make the provider a `shared type` if they change it.
 
 demo/main.stet does that with a pretend bench, and shows all three outcomes:
 
     stet build demo/main.stet -o tmp/demo && tmp/demo
+
+## Sharing a revision among handlers
+Each handler gets its own copy of whatever it uses from inside `session`. So make anything large that handlers read, such as a `Revision`, before you call `session`, and they'll share it. If it reaches them through a function's parameter, as `revised` might, begin that function with `from revised`.
+
+```stet
+fn recheck_all(fixture: Fixture, revised: Revision) -> List<Recheck> {
+  from revised
+
+  var queue = Queue(fixture, revised, 50, probe => () => check_pads(probe, revised))
+  queue.run()
+  copy queue.report()
+}
+```
 
 ## Stopping a run
 To stop a run, cancel its task: with a deadline, `tasks.cancel_when`, `tasks.race`, or `sockets.until_signal` for Ctrl-C. No further probe is then pressed, and none loses an attempt. A handler that blocks, as a hardware driver does, can't be cut short, so the run ends when it does. Its pass counts, and its fault doesn't.
