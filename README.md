@@ -60,15 +60,28 @@ demo/main.stet does that with a pretend bench, and shows all three outcomes:
     stet build demo/main.stet -o tmp/demo && tmp/demo
 
 ## Sharing a revision among handlers
-Each handler gets its own copy of whatever it uses from inside `session`. So make anything large that handlers read, such as a `Revision`, before you call `session`, and they'll share it. If it reaches them through a function's parameter, as `revised` might, begin that function with `from revised`.
+Handlers share what they use from outside the nearest `session`. Each gets its own copy of anything else, with no warning, and for a `Revision` and 5,000 probes that takes 3.6 GB. So a function that makes and runs a queue should call `session` itself, even if its caller is already inside one:
 
 ```stet
 fn recheck_all(fixture: Fixture, revised: Revision) -> List<Recheck> {
-  from revised
+  recheck.session(() => {
+    var queue = Queue(fixture, revised, 50, probe => () => check_pads(probe, revised))
+    queue.run()
+    copy queue.report()
+  })
+}
+```
 
-  var queue = Queue(fixture, revised, 50, probe => () => check_pads(probe, revised))
-  queue.run()
-  copy queue.report()
+That advice stops in three places:
+- It doesn't cover a value that's made inside the session, or an item that's picked from a list there, such as `revisions[0]`. Give it a name before you call `session`.
+- It doesn't cover a value that's passed on to another function that writes the handlers. Beginning that function with `from revised` only helps if it returns the queue or a handler, and is given a value that would have been shared where it's called. It does nothing in a function that makes and runs the queue.
+- A queue can't leave its session, so it doesn't suit a function that returns one.
+
+In any of those, use a `Frozen`, which is shared wherever it's made and however it's passed. Make one with `Frozen.of(revised)`.
+
+```stet
+fn queue_for(fixture: Fixture, revised: Frozen<Revision>) -> Queue {
+  Queue(fixture, revised, 50, probe => () => check_pads(probe, revised))
 }
 ```
 
@@ -211,6 +224,7 @@ Each of these has the limits that are listed under "Where the proofs stop".
 - That a record is refused if it's cut short or any one character is changed, which error is given, and that a resumed report is in the order of a new one.
 - Chains of saves and resumes. tests/revisions.tests compares them with a plain model through generated revisions, rewirings and repairs, and tests/timeline.tests shuts the station down between runs.
 - That the records of the first release still open.
+- That both examples of sharing a revision take less than 50 MB for 5,000 probes (test/sharing.sh).
 - The defaults: the three values of `Retry`, and that `run` has no time limit.
 - That probes are reported in the order they were added, that an `AffectedProbe` lists each pad once and in order, and the wording of reports and errors.
 - A fixture of 300,000 probes (bench/large.stet), which takes about a second, and running, saving and resuming that many (bench/resume.stet), which takes two or three. In a queue that large (bench/requests.stet), a request and its attempt take about 7 ms. An unoptimized build, such as `stet run` makes, is far slower on very large boards, because std's `IdMap` is: about 1 s for 15,000 probes, and four times that for twice as many.

@@ -1,5 +1,5 @@
 #!/bin/sh
-# Runs README.md's way to share a revision on 5,000 probes. A copy for each would take gigabytes.
+# Runs README.md's ways to share a revision on 5,000 probes. A copy for each would take gigabytes.
 set -e
 mkdir -p tmp
 trap 'rm -f tmp/sharing.stet' EXIT
@@ -28,6 +28,13 @@ fn main() {
   for n in 0..probe_count { fixture.add_probe("P{n}", ["TP{n}"]) }
   revised = board(200)
   print_result("inside a session", recheck.session(() => recheck_all(fixture, revised)))
+  print_result("outside one", recheck_all(fixture, revised))
+  recheck.session(() => {
+    print_result("made inside one", recheck_all(fixture, board(200)))
+    var queue = queue_for(fixture, Frozen.of(board(200)))
+    queue.run()
+    print_result("frozen", queue.report())
+  })
 }
 
 PROGRAM
@@ -37,4 +44,7 @@ stet build tmp/sharing.stet -o tmp/sharing
 tmp/sharing > tmp/sharing.log
 diff - tmp/sharing.log <<RESULTS
 inside a session: 5000 passed in under 50 MB
+outside one: 5000 passed in under 50 MB
+made inside one: 5000 passed in under 50 MB
+frozen: 5000 passed in under 50 MB
 RESULTS
