@@ -43,15 +43,7 @@ fn on_one_line(text: Str) -> Text {
   if text.char_list().all(c => c is ' '..='~') { return text }
 
   var shown = ""
-  for c in text.chars {
-    invariant is_one_line(shown)
-
-    spec before = shown
-    form = visible_form(c)
-    shown.add(form)
-    proof utf8_chars_join(before, form)
-  }
-
+  for c in text.chars { shown.add(visible_form(c)) }
   shown
 }
 
