@@ -1,9 +1,5 @@
 # Notes
 
-## Open questions
-- Should a request to go first override rules 8 and 11? The ticket says "at the first opportunity" and names neither, so both still hold. A requested probe waits out its delay, and one that was interrupted also stays behind the probes that were already due. Resuming with it named as repaired lifts both.
-- A record from before there were requests doesn't say which probes were interrupted. To keep rule 11, each of its pending probes counts as interrupted until its next attempt, unless its wait is too long for that. So a request can't take it past a probe that fell due at least an interruption's wait before it. Is that too careful?
-
 ## Rules that must always hold
 1. A pad counts as moved exactly when its x or its y differs by more than the tolerance.
 2. Comparing two revisions gives the same answer in either direction.
@@ -44,7 +40,9 @@
 - A handler that returns after a cancel has passed.
 - A handler that panics isn't retried. The panic reaches the caller.
 - A pending probe can be requested, by its exact name, to go first. That runs no handler. It's refused if no such probe is queued, or it has passed or failed, and then nothing changes.
+- A request doesn't override rules 8 and 11. Resuming with the probe named as repaired lifts both.
 - Each attempt goes to the latest request whose probe may start, by rules 8 and 11. A requested probe that may not start yet keeps its request, and holds up no other probe, not even one that was requested earlier. So rule 16 is about who goes ahead of whom: one request can still change how many probes are pressed before another requested probe may start.
+- A record from before there were requests doesn't say which probes were interrupted. To keep rule 11, each of its pending probes counts as interrupted until its next attempt, unless its wait is too long for that. So a request can't take it past a probe that fell due at least an interruption's wait before it.
 - For rule 11, a probe was already due if it fell due no later than the end of the interrupted attempt. One that starts afresh falls due at the moment of resuming.
 - A request is used up by its probe's next attempt, even one that's interrupted, and by nothing else. Asking again makes it the latest, and it's still good for one attempt.
 - Saving changes nothing, and a record gives back names and faults exactly.
