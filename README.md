@@ -45,12 +45,12 @@ fn main() {
 | `queue.save()` | Returns the queue's progress as a record, which is one line of text for you to store. |
 | `Queue.resume(record, fixture, revised, handler_for, repaired)` | Makes a queue that carries on from a record. `repaired` is an optional list of probes' names. |
 
-- A handler fails with `:poor_contact(milliohms)`, `:busy` or `:other(reason)`. It has to fail if a wait is cut short before it has measured, since returning counts as a pass even after a cancel.
+- A handler fails with `:poor_contact(milliohms)`, `:busy` or `:other(reason)`, and each uses up an attempt. It has to fail if a wait is cut short before it has measured, since returning counts as a pass even after a cancel. One that panics isn't retried, and the panic reaches the caller.
 - A line of the report always prints as one line. In its name and fault, a line feed is shown as `\n`, a carriage return as `\r` and a tab as `\t`, and any other control character or line separator by its number, as in `\u{1b}`. Other text prints as it is, even a backslash. The line's `probe` and `last_fault` stay exact, so they aren't escaped if you print them yourself.
 - A deadline or a cancel, such as a watchdog's, interrupts a handler that's stuck in a wait. That attempt isn't counted. Its probe waits `first_delay` (or `max_delay`, if that's less), and the probes that were already due go ahead of it. So a handler that's slower than the deadline doesn't hold up the others, but its probe stays pending, and is pressed again after each wait, with no limit.
-- To work in slices, use `time_limit` and not `tasks.within`. A deadline also interrupts a good handler that starts just before it, and if runs follow each other at once, that probe's wait can end just before a deadline every time. So under a watchdog, give `run` a time limit that leaves room for your slowest handler, as in `tasks.within(10s, () => queue.run(7s))` for one that takes 2 s.
+- To work in slices, use `time_limit`, which never interrupts a handler, and not `tasks.within`. A deadline also interrupts a good handler that starts just before it, and if runs follow each other at once, that probe's wait can end just before a deadline every time. So under a watchdog, give `run` a time limit that leaves room for your slowest handler, as in `tasks.within(10s, () => queue.run(7s))` for one that takes 2 s.
 - A loop around `run` should stop once `tasks.is_canceled()`, or it spins.
-- `retry` is optional, and defaults to `Retry { first_delay: 1s, max_delay: 30s, max_attempts: 5 }`.
+- `retry` is optional, and defaults to `Retry { first_delay: 1s, max_delay: 30s, max_attempts: 5 }`. `max_delay` caps every delay, even the first.
 - A tolerance can't be negative, a delay must be more than zero, and there's at least one attempt. Breaking one of those panics, so check settings from outside with `Tolerance.of`, `Delay.of` and `Count.of`.
 - A queue can be moved but not copied, so pass it with `edit` to a function that runs it. To keep a report, write `copy queue.report()`.
 - If handlers use a port of yours, put its `with` around `session`, and make the provider a `shared type` if they change it.
@@ -162,6 +162,8 @@ For a pending probe that keeps its line, no time passes between saving and resum
 
 - **A record can't tell two identical fixtures apart.** Resumed on a twin, it reports passes for probes that were never pressed. So keep a record for each physical fixture.
 - **A record knows nothing of runs made after it was saved.** Resuming an old one presses those probes again, and brings back passes from before a later repair. So save after each run, and keep only the latest record.
+- **Resuming with the wrong revision can look like success.** Given the fixture's own board, for instance, the queue is empty and done. Saving that over the old record loses its passes.
+- A release from before there were requests refuses today's records as damaged.
 - A record's checksum catches accidents, but not someone who sets out to forge one.
 - `save` works in a task that has been canceled, but `io.save` doesn't. There, store the record inside `as_cleanup`.
 
