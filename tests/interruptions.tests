@@ -1,54 +1,14 @@
 // What becomes of a probe whose attempt is interrupted, and of the probes behind it.
 
-import recheck { Fault, Fixture, Pad, Queue, Retry, Revision }
+import recheck { Fixture, Pad, Queue, Retry, Revision }
 import sim
 import tasks
 
-type Reading = good | slow | poor | hangs | blocks
-
-// A probe's readings, in order. The last one repeats.
-type Script = List<Reading> where it.size >= 1
-
-data Press { probe: Text, at: Duration }
-
-port Bench {
-  press(probe: Str) -> Reading
+import ./fake_bench {
+  Bench, FakeBench, Script, Stop, check_contact, lines, presses, run_until_stopped,
 }
 
-shared type FakeBench {
-  opened: MonotonicTime,
-  scripts: Map<Text, Script> = Map(),
-  log: List<Press> = [],
-}
-
-FakeBench is Bench {
-  fn press(edit self, probe: Str) -> Reading {
-    script = @scripts.get(probe) else panic("each probe has a script")
-    earlier = @log.count(press => press.probe == probe)
-    @log.push(Press { probe, at: Clock.monotonic() - @opened })
-    script[min(earlier, script.size - 1)]
-  }
-}
-
-fn FakeBench.will_read(edit self, probe: Str, script: Script) { @scripts[probe] = script }
-
-with Bench = FakeBench { opened: Clock.monotonic() }
-
-fn check_contact(probe: Str) fails Fault {
-  match Bench.press(probe) {
-    :good => {}
-    :slow => if tasks.sleep(60ms) is not :woke { fail :busy }
-    :poor => fail :poor_contact(900)
-    :hangs => {
-      _ = tasks.sleep(forever)
-      fail :busy
-    }
-    :blocks => {
-      sim.block_core(250ms)
-      fail :busy
-    }
-  }
-}
+with Bench = FakeBench()
 
 // Queues a probe for each script, named P1, P2 and so on.
 fn queue_of(scripts: [Script], retry: Retry = Retry {}) -> Queue {
@@ -59,23 +19,8 @@ fn queue_of(scripts: [Script], retry: Retry = Retry {}) -> Queue {
     Bench.will_read("P{at + 1}", script)
   }
 
-  Queue(fixture, Revision([]), 0, probe => () => check_contact(probe.name), retry)
+  Queue(fixture, Revision([]), 0, probe => () => check_contact(probe), retry)
 }
-
-type Stop = watchdog | operator
-
-fn run_until_stopped(edit queue: Queue, time: Duration, how: Stop) {
-  match how {
-    :watchdog => _ = tasks.within(time, () => queue.run())
-    :operator => tasks.cancel_when(() => queue.run(), () => _ = tasks.sleep(time))
-  }
-}
-
-fn presses() -> Text {
-  Bench.log.map(press => "{press.probe} at {press.at}").join(", ")
-}
-
-fn lines(queue: Queue) -> List<Text> { queue.report().map(line => "{line}") }
 
 test "a stuck probe is pressed once, and the probes behind it pass" {
   how = each(Stop.all)
@@ -167,7 +112,7 @@ test "a run that ends before the wait is over presses nothing" {
 test "a run that's canceled before it starts changes no probe's turn" {
   recheck.session(() => {
     var queue = queue_of([[:good], [:good]])
-    run_until_stopped(edit queue, 0s, :watchdog)
+    run_until_stopped(edit queue, 0s, :deadline)
     expect presses() == ""
     queue.run()
     expect presses() == "P1 at 0s, P2 at 0s"
@@ -177,7 +122,7 @@ test "a run that's canceled before it starts changes no probe's turn" {
 test "a handler that blocks past the deadline and fails waits from when it ended" {
   recheck.session(() => {
     var queue = queue_of([[:blocks, :good], [:good]])
-    run_until_stopped(edit queue, 100ms, :watchdog)
+    run_until_stopped(edit queue, 100ms, :deadline)
     queue.run()
     expect presses() == "P1 at 0s, P2 at 250ms, P1 at 1.25s"
     expect lines(queue) == ["P1: passed after 1 attempt", "P2: passed after 1 attempt"]

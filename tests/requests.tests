@@ -1,42 +1,12 @@
 // Asking for a probe to go first.
 
-import recheck { Fault, Fixture, Pad, Queue, RequestError, Retry, Revision }
+import recheck { Fixture, Pad, Queue, RequestError, Retry, Revision }
 import sim
 import tasks
 
-type Reading = good | poor | hangs
+import ./fake_bench { Bench, FakeBench, check_contact, lines, order, presses, run_until_stopped }
 
-data Press { probe: Text, at: Duration }
-
-port Bench {
-  press(probe: Str) -> Reading
-}
-
-// Gives each probe its scripted readings in order, and good ones after those.
-shared type FakeBench {
-  opened: MonotonicTime,
-  scripts: Map<Text, List<Reading>> = Map(),
-  log: List<Press> = [],
-}
-
-FakeBench is Bench {
-  fn press(edit self, probe: Str) -> Reading {
-    earlier = @log.count(press => press.probe == probe)
-    @log.push(Press { probe, at: Clock.monotonic() - @opened })
-    script = @scripts.get(probe) else return :good
-    script.get(earlier) else :good
-  }
-}
-
-fn FakeBench.will_read(edit self, probe: Str, script: [Reading]) { @scripts[probe] = script }
-
-with Bench = FakeBench { opened: Clock.monotonic() }
-
-fn check_contact(probe: Str, length: Duration) fails Fault {
-  reading = Bench.press(probe)
-  if tasks.sleep(if reading == :hangs { forever } else { length }) is not :woke { fail :busy }
-  if reading == :poor { fail :poor_contact(900) }
-}
+with Bench = FakeBench()
 
 const pad_names: List<Text> = ["V", "G", "K", "R", "S"]
 
@@ -56,16 +26,8 @@ fn fixture() -> Fixture {
 // Queues P1 to P4, whose handlers each take `length`.
 fn new_queue(length: Duration = 0s, retry: Retry = Retry {}) -> Queue {
   sim.set_max_delay(0ms)
-  Queue(fixture(), board(200), 50, probe => () => check_contact(probe.name, length), retry)
+  Queue(fixture(), board(200), 50, probe => () => check_contact(probe, length), retry)
 }
-
-fn order() -> Text { Bench.log.map(press => press.probe).join(" ") }
-
-fn presses() -> Text {
-  Bench.log.map(press => "{press.probe} at {press.at}").join(", ")
-}
-
-fn lines(queue: Queue) -> List<Text> { queue.report().map(line => "{line}") }
 
 test "a requested probe is pressed first, and keeps its place in the report" {
   recheck.session(() => {
@@ -98,7 +60,7 @@ test "asking again makes a request the latest, and adds no attempt" {
 }
 
 test "a request is used up by an attempt that fails, however often it was made" {
-  Bench.will_read("P3", [:poor])
+  Bench.will_read("P3", [:poor, :good])
   times = each(1, 2)
   recheck.session(() => {
     var queue = new_queue(0.6s)
@@ -111,11 +73,11 @@ test "a request is used up by an attempt that fails, however often it was made" 
 }
 
 test "a request is used up by an attempt that's interrupted" {
-  Bench.will_read("P3", [:hangs])
+  Bench.will_read("P3", [:hangs, :good])
   recheck.session(() => {
     var queue = new_queue()
     queue.request_first("P3")
-    _ = tasks.within(100ms, () => queue.run())
+    run_until_stopped(edit queue, 100ms)
     _ = tasks.sleep(5s)
     queue.run()
     expect order() == "P3 P1 P2 P4 P3"
@@ -126,7 +88,7 @@ test "a request outlasts a run that presses nothing" {
   recheck.session(() => {
     var queue = new_queue()
     queue.request_first("P4")
-    if each(true, false) { queue.run(0s) } else { _ = tasks.within(0s, () => queue.run()) }
+    if each(true, false) { queue.run(0s) } else { run_until_stopped(edit queue, 0s) }
     expect order() == ""
     queue.run()
     expect order() == "P4 P1 P2 P3"
@@ -135,7 +97,7 @@ test "a request outlasts a run that presses nothing" {
 
 // P1 has failed, P2 has passed, and P3 and P4 haven't been tried.
 fn half_run_queue() -> Queue {
-  Bench.will_read("P1", [:poor])
+  Bench.will_read("P1", [:poor, :good])
   var queue = new_queue(0.6s, Retry { max_attempts: 1 })
   queue.run(1s)
   queue
@@ -167,13 +129,7 @@ test message {
 }
 
 fn resume(record: Str, repaired: [Text] = [], length: Duration = 0s) -> Queue {
-  Queue.resume(
-    record,
-    fixture(),
-    board(200),
-    probe => () => check_contact(probe.name, length),
-    repaired,
-  )
+  Queue.resume(record, fixture(), board(200), probe => () => check_contact(probe, length), repaired)
 }
 
 test "a repaired probe goes first if it's requested after resuming, and otherwise last" {
@@ -187,7 +143,7 @@ test "a repaired probe goes first if it's requested after resuming, and otherwis
 }
 
 test "a requested retry waits out its delay, holds nothing up, and then goes first" {
-  Bench.will_read("P1", [:poor])
+  Bench.will_read("P1", [:poor, :good])
   recheck.session(() => {
     var queue = new_queue(0.6s)
     queue.run(1ms)
@@ -198,7 +154,7 @@ test "a requested retry waits out its delay, holds nothing up, and then goes fir
 }
 
 test "a request doesn't bring a retry forward even when nothing else is pending" {
-  Bench.will_read("P1", [:poor])
+  Bench.will_read("P1", [:poor, :good])
   recheck.session(() => {
     var queue = new_queue()
     queue.run(1ms)
@@ -209,12 +165,12 @@ test "a request doesn't bring a retry forward even when nothing else is pending"
 }
 
 test "a stuck probe that's requested before every run doesn't hold up the others" {
-  Bench.will_read("P1", List.filled(9, Reading.hangs))
+  Bench.will_read("P1", [:hangs])
   recheck.session(() => {
     var queue = new_queue(retry: Retry { first_delay: 1ms })
     for _ in 0..3 {
       queue.request_first("P1")
-      _ = tasks.within(100ms, () => queue.run())
+      run_until_stopped(edit queue, 100ms)
       _ = tasks.sleep(1s)
     }
 
@@ -224,10 +180,10 @@ test "a stuck probe that's requested before every run doesn't hold up the others
 
 // P2 is interrupted at 300 ms, when P3 and P4 are due. P1's retry falls due after that, at 1.1 s.
 fn interrupted_queue() -> Queue {
-  Bench.will_read("P1", [:poor])
-  Bench.will_read("P2", [:hangs])
+  Bench.will_read("P1", [:poor, :good])
+  Bench.will_read("P2", [:hangs, :good])
   var queue = new_queue(100ms)
-  _ = tasks.within(300ms, () => queue.run())
+  run_until_stopped(edit queue, 300ms)
   queue
 }
 
@@ -243,12 +199,12 @@ test "an interrupted probe that's requested passes just those that weren't alrea
 }
 
 test "a probe that fell due just as the attempt was interrupted was already due" {
-  Bench.will_read("P1", [:poor])
-  Bench.will_read("P4", [:hangs])
+  Bench.will_read("P1", [:poor, :good])
+  Bench.will_read("P4", [:hangs, :good])
   cancel_after = each(999ms, 1s)
   recheck.session(() => {
     var queue = new_queue()
-    _ = tasks.within(cancel_after, () => queue.run())
+    run_until_stopped(edit queue, cancel_after)
     _ = tasks.sleep(5s)
     queue.request_first("P4")
     queue.run()

@@ -4,45 +4,9 @@ import recheck { AffectedProbe, Fault, Fixture, Pad, Queue, Recheck, ResumeError
 import sim
 import tasks
 
-type Reading = good | poor | hangs
+import ./fake_bench { Bench, FakeBench, check_contact, lines, presses, run_until_stopped }
 
-data Press { probe: Text, at: Duration }
-
-port Bench {
-  press(probe: Str) -> Reading
-}
-
-// Any probe that isn't in `readings` is good.
-shared type FakeBench {
-  opened: MonotonicTime,
-  readings: Map<Text, Reading> = Map(),
-  log: List<Press> = [],
-}
-
-FakeBench is Bench {
-  fn press(edit self, probe: Str) -> Reading {
-    @log.push(Press { probe, at: Clock.monotonic() - @opened })
-    @readings.get(probe) else :good
-  }
-}
-
-fn FakeBench.will_read(edit self, probe: Str, reading: Reading) { @readings[probe] = reading }
-
-// Makes every probe good, and starts the log and its times again.
-fn FakeBench.reset(edit self, now: MonotonicTime) { self = FakeBench { opened: now } }
-
-with Bench = FakeBench { opened: Clock.monotonic() }
-
-fn check_contact(probe: Str) fails Fault {
-  match Bench.press(probe) {
-    :good => {}
-    :poor => fail :poor_contact(900)
-    :hangs => {
-      _ = tasks.sleep(forever)
-      fail :busy
-    }
-  }
-}
+with Bench = FakeBench()
 
 // The defaults are revision B.
 fn revision(v: Int = 0, g: Int = 1200, k: Int = 2200, r: Int? = none) -> Revision {
@@ -66,17 +30,17 @@ fn fixture(g: Int = 1000, p2_pads: [Text] = ["G"]) -> Fixture {
 
 fn queue_for_b(retry: Retry = Retry {}, on: Fixture = fixture()) -> Queue {
   sim.set_max_delay(0ms)
-  Queue(on, revision(), 50, probe => () => check_contact(probe.name), retry)
+  Queue(on, revision(), 50, probe => () => check_contact(probe), retry)
 }
 
 fn resume(record: Str, revised: Revision, repaired: [Text] = [], on: Fixture = fixture()) -> Queue {
-  Bench.reset(Clock.monotonic())
-  Queue.resume(record, on, revised, probe => () => check_contact(probe.name), repaired)
+  Bench.reset()
+  Queue.resume(record, on, revised, probe => () => check_contact(probe), repaired)
 }
 
 // P2 and P4 passed at once, and P3 had poor contact twice.
 fn the_record(on: Fixture = fixture()) -> Text {
-  Bench.will_read("P3", :poor)
+  Bench.will_read("P3", [:poor])
   recheck.session(() => {
     var queue = queue_for_b(Retry { max_attempts: 2 }, on)
     queue.run()
@@ -88,12 +52,6 @@ const p2_passed = "P2: passed after 1 attempt"
 const p2_afresh = "P2: pending after 0 attempts"
 const p3_failed = "P3: failed after 2 attempts (last fault: poor contact, 900 milliohms)"
 const p4_passed = "P4: passed after 1 attempt"
-
-fn presses() -> Text {
-  Bench.log.map(press => "{press.probe} at {press.at}").join(", ")
-}
-
-fn lines(queue: Queue) -> List<Text> { queue.report().map(line => "{line}") }
 
 test "with nothing changed, every line is kept and nothing is pressed" {
   record = the_record()
@@ -148,7 +106,7 @@ test "a probe whose pad moved back is dropped, and one whose pad came back start
   recheck.session(() => {
     queue = Queue.resume(record, fixture(), revision(g: 1000, r: 3100), probe => {
       told.push(probe)
-      () => check_contact(probe.name)
+      () => check_contact(probe)
     })
 
     expect lines(queue) == [p3_failed, "P4: pending after 0 attempts"]
@@ -198,7 +156,7 @@ test "the order of a probe's pads doesn't matter, but one that had stayed put do
 }
 
 test "a pending probe waits out the rest of its wait, and its doubling goes on" {
-  Bench.will_read("P3", :poor)
+  Bench.will_read("P3", [:poor])
   record = recheck.session(() => {
     var queue = queue_for_b()
     queue.run(4s)
@@ -209,7 +167,7 @@ test "a pending probe waits out the rest of its wait, and its doubling goes on" 
   _ = tasks.sleep(1h)
   recheck.session(() => {
     var queue = resume(record, revision())
-    Bench.will_read("P3", :poor)
+    Bench.will_read("P3", [:poor])
     queue.run()
     expect presses() == "P3 at 3s, P3 at 11s"
     expect lines(queue)[1]
@@ -218,10 +176,10 @@ test "a pending probe waits out the rest of its wait, and its doubling goes on" 
 }
 
 test "probes that were already due keep their places, ahead of one that starts afresh" {
-  Bench.will_read("P2", :hangs)
+  Bench.will_read("P2", [:hangs])
   recheck.session(() => {
     var first = queue_for_b()
-    tasks.cancel_when(() => first.run(), () => _ = tasks.sleep(100ms))
+    run_until_stopped(edit first, 100ms, :cancel)
     _ = tasks.sleep(4.9s)
     var queue = resume(first.save(), revision(v: 51))
     queue.run()
@@ -230,16 +188,16 @@ test "probes that were already due keep their places, ahead of one that starts a
 }
 
 test "the time that handler_for takes doesn't shorten a wait" {
-  Bench.will_read("P3", :poor)
+  Bench.will_read("P3", [:poor])
   recheck.session(() => {
     var first = queue_for_b()
     first.run(400ms)
     var queue = Queue.resume(first.save(), fixture(), revision(), probe => {
       _ = tasks.sleep(1s)
-      () => check_contact(probe.name)
+      () => check_contact(probe)
     })
 
-    Bench.reset(Clock.monotonic())
+    Bench.reset()
     queue.run()
     expect presses() == "P3 at 600ms"
   })

@@ -49,6 +49,7 @@ fn next_visit(scripts: Scripts, starts: [Start], probe: Int) -> Visit {
     else Visit { length: 1, reading: :good }
 }
 
+// This isn't fake_bench.tests' bench, since the model needs each visit to have its own length.
 port Bench {
   begin(probe: Int) -> Visit
 }
