@@ -4,7 +4,7 @@ import recheck { AffectedProbe, Fault, Fixture, Pad, Queue, Recheck, ResumeError
 import sim
 import tasks
 
-import ./fake_bench { Bench, FakeBench, check_contact, lines, presses, run_until_stopped }
+import ./fake_bench { Bench, FakeBench, Reading, check_contact, lines, presses, run_until_stopped }
 
 with Bench = FakeBench()
 
@@ -48,6 +48,7 @@ fn the_record(on: Fixture = fixture()) -> Text {
   })
 }
 
+const p1_afresh = "P1: pending after 0 attempts"
 const p2_passed = "P2: passed after 1 attempt"
 const p2_afresh = "P2: pending after 0 attempts"
 const p3_failed = "P3: failed after 2 attempts (last fault: poor contact, 900 milliohms)"
@@ -96,7 +97,7 @@ test "a probe starts afresh if its pad has moved again by more than the toleranc
   record = the_record()
   recheck.session(() => {
     expect lines(resume(record, revision(v: 51, g: 1250, k: 2251)))
-      == ["P1: pending after 0 attempts", p2_passed, "P3: pending after 0 attempts", p4_passed]
+      == [p1_afresh, p2_passed, "P3: pending after 0 attempts", p4_passed]
   })
 }
 
@@ -153,6 +154,70 @@ test "the order of a probe's pads doesn't matter, but one that had stayed put do
     expect lines(resume(record, revision(), on: rewired))[0] == p2_passed
     expect lines(resume(record, revision(v: 51), on: rewired))[1] == p2_afresh
   })
+}
+
+// In the next tests P2 has a second pad, V, which creeps past the tolerance in small steps. P1
+// lands on V alone, and the other probes' pads stay put.
+fn with_second_pad() -> Fixture { fixture(p2_pads: ["G", "V"]) }
+
+fn v_at(x: Int) -> Revision { revision(v: x, k: 2000, r: 3000) }
+
+fn tried_once(v: Int, retry: Retry = Retry {}) -> Queue {
+  var queue = Queue(with_second_pad(), v_at(v), 50, probe => () => check_contact(probe), retry)
+  queue.run(500ms)
+  queue
+}
+
+fn resume_at(queue: Queue, v: Int) -> Queue { resume(queue.save(), v_at(v), on: with_second_pad()) }
+
+fn pads_pressed() -> List<Text> {
+  Bench.log.map(press => "{press.probe} on {press.moved.join(" ")}")
+}
+
+test "a probe starts afresh, whatever its outcome, once its other pad counts as moved" {
+  (reading, max_attempts, line) = each(
+    (Reading.good, 1, "P2: passed after 1 attempt"),
+    (Reading.busy, 1, "P2: failed after 1 attempt (last fault: the fixture was busy)"),
+    (Reading.busy, 2, "P2: pending after 1 attempt (last fault: the fixture was busy)"),
+  )
+  Bench.will_read("P2", [reading])
+  recheck.session(() => {
+    first = tried_once(40, Retry { max_attempts })
+    expect lines(first) == [line] and pads_pressed() == ["P2 on G"]
+    expect lines(resume_at(first, 50)) == [line] and presses() == ""
+
+    var queue = resume_at(first, 80)
+    expect lines(queue) == [p1_afresh, p2_afresh]
+    queue.run()
+    expect pads_pressed() == ["P1 on V", "P2 on G V"]
+  })
+}
+
+test "a pass is kept while a pad that it covered moves back within the tolerance, and out again" {
+  recheck.session(() => {
+    back = resume_at(tried_once(80), 40)
+    expect lines(back) == [p2_passed]
+    expect lines(resume_at(back, 80)) == [p1_afresh, p2_passed]
+  })
+}
+
+test "a pending line goes by the revision of the queue that was saved" {
+  Bench.will_read("P2", [:busy])
+  recheck.session(() => {
+    back = resume_at(tried_once(80), 40)
+    expect lines(back) == ["P2: pending after 1 attempt (last fault: the fixture was busy)"]
+    expect lines(resume_at(back, 80))[1] == p2_afresh
+  })
+}
+
+test "a record from before the rule about second pads follows it" {
+  record = `recheck-record 267:eba61afe953e944c {"tolerance":50,"first_delay":1,"max_delay":30,"max_attempts":5,"lines":{"P1":{"outcome":"passed","attempts":1,"wait":0,"pads":{"A":{"built":{"x":0,"y":0},"revised":{"x":200,"y":0}},"B":{"built":{"x":1000,"y":0},"revised":{"x":1040,"y":0}}},"was_interrupted":false}}}`
+  var on = Fixture(Revision([Pad { name: "A", x: 0, y: 0 }, Pad { name: "B", x: 1000, y: 0 }]))
+  on.add_probe("P1", ["A", "B"])
+  on.add_probe("P2", ["B"])
+  (b, line) = each((1050, "P1: passed after 1 attempt"), (1080, "P1: pending after 0 attempts"))
+  revised = Revision([Pad { name: "A", x: 200, y: 0 }, Pad { name: "B", x: b, y: 0 }])
+  recheck.session(() => { expect lines(resume(record, revised, on: on))[0] == line })
 }
 
 test "a pending probe waits out the rest of its wait, and its doubling goes on" {
