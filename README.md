@@ -224,7 +224,7 @@ Each of these has the limits that are listed under "Where the proofs stop".
 - That a stop gets through between handlers that block. The proofs start from the moment that it has reached the run's task. test/stops.stet tries each kind of stop on the real clock, with up to four queues at once.
 - That every probe settles with a meter that loses calls and replies, and that a handler's panic reaches the caller.
 - That a record is refused if it's cut short or any one character is changed, which error is given, and that a resumed report is in the order of a new one.
-- Chains of saves and resumes. tests/revisions.tests compares them with a plain model through generated revisions, rewirings and repairs, and tests/timeline.tests shuts the station down between runs.
+- Chains of saves and resumes. tests/resume_chains.tests compares them with a plain model through generated revisions, rewirings and repairs, and tests/timeline.tests shuts the station down between runs.
 - That the records of the first release still open.
 - That both examples of sharing a revision take less than 50 MB for 5,000 probes (test/sharing.sh).
 - The defaults: the three values of `Retry`, and that `run` has no time limit.

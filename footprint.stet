@@ -20,9 +20,10 @@ pub fn of(fixture: Fixture, probe: Str, revised: Revision) -> Footprint {
   )
 }
 
-// Whether both have the same pads, built at the same places, and none has moved, gone or come back,
-// or has come to count as moved from where it was built.
-pub fn is_unchanged(before: Footprint, after: Footprint, tolerance: Tolerance) -> Bool {
+// Whether a check that was made on `before` still covers `after`. Both have to have the same pads,
+// built at the same places. None may have moved, gone or come back since, or have come to count as
+// moved from where it was built, which even the smallest shift can do.
+pub fn still_covers(before: Footprint, after: Footprint, tolerance: Tolerance) -> Bool {
   claim result == every pad: Text {
     before.has(pad) == after.has(pad)
       and if before.get(pad) is some(was) and after.get(pad) is some(now) {
@@ -31,10 +32,12 @@ pub fn is_unchanged(before: Footprint, after: Footprint, tolerance: Tolerance) -
   }
 
   after.all((pad, _) => before.has(pad))
-    and before.all((pad, was) => after.get(pad) is some(now) and stayed_put(was, now, tolerance))
+    and before.all(
+      (pad, was) => after.get(pad) is some(now) and site_still_covers(was, now, tolerance)
+    )
 }
 
-fn stayed_put(before: Site, after: Site, tolerance: Tolerance) -> Bool {
+fn site_still_covers(before: Site, after: Site, tolerance: Tolerance) -> Bool {
   before.built == after.built and match (before.revised, after.revised) {
     (some(was), some(now)) => {
       // A handler is only told of the pads that count as moved, so it may not have checked others.

@@ -18,7 +18,7 @@ fn footprint_on(
 }
 
 fn survives_revision(before: (Int, Int)?, after: (Int, Int)?) -> Bool {
-  is_unchanged(
+  still_covers(
     footprint_on(["A", "B"], revised: before),
     footprint_on(["A", "B"], revised: after),
     50,
@@ -41,7 +41,7 @@ test survives_revision {
 }
 
 fn survives_rewiring(before: List<Text>, after: List<Text>) -> Bool {
-  is_unchanged(footprint_on(before), footprint_on(after), 50)
+  still_covers(footprint_on(before), footprint_on(after), 50)
 }
 
 test survives_rewiring {
@@ -54,5 +54,5 @@ test survives_rewiring {
 
 test "the tolerance doesn't apply to the fixture's own board" {
   rebuilt = footprint_on(["A"], built: each((1, 0), (0, -1)))
-  expect not is_unchanged(footprint_on(["A"]), rebuilt, 50)
+  expect not still_covers(footprint_on(["A"]), rebuilt, 50)
 }

@@ -328,19 +328,20 @@ pub fn Queue.run(edit self, time_limit: Duration = forever) uses Clock, tasks {
   // all. `self` lets off the handlers that the queue holds.
   claim never uses tasks except [timing.sleep, Lookout.may_carry_on, Lookout.is_canceled, self]
 
-  // The report counts each attempt that was recorded, and no others.
-  claim @schedule.total_attempts() == (old @schedule).total_attempts() + Schedule.record.calls.size
+  // The report has each attempt that was counted, and no others.
+  claim @schedule.total_attempts()
+    == (old @schedule).total_attempts() + Schedule.count_attempt.calls.size
 
-  // What's recorded is what the last attempt gave, and it's recorded for the probe that was tried.
-  claim before Schedule.record(_, turn, fault, _) {
+  // What's counted is what the last attempt gave, and it's counted for the probe that was tried.
+  claim before Schedule.count_attempt(_, turn, fault, _) {
     last Queue.attempt(_, position) returned answer
       and answer == fault
       and turn.position == position
   }
 
   // No attempt is counted twice, so a probe isn't given up on early.
-  claim before Schedule.record(_, _, _, _) {
-    Queue.attempt.calls.size == Schedule.record.calls.size + 1
+  claim before Schedule.count_attempt(_, _, _, _) {
+    Queue.attempt.calls.size == Schedule.count_attempt.calls.size + 1
   }
 
   // An attempt goes to the latest request that may start, or else to the earliest turn. None starts
@@ -352,8 +353,8 @@ pub fn Queue.run(edit self, time_limit: Duration = forever) uses Clock, tasks {
       and asked_at == now
       and (requested else earliest).position == position
       and (requested else earliest).due <= now
-      and (after Schedule.record returned _ { Schedule.next called })
-      and (after Schedule.record returned _ { Schedule.requested_turn called })
+      and (after Schedule.count_attempt returned _ { Schedule.next called })
+      and (after Schedule.count_attempt returned _ { Schedule.requested_turn called })
   }
 
   // No attempt starts after the time limit, by a clock that was read since the last wait.
@@ -373,23 +374,23 @@ pub fn Queue.run(edit self, time_limit: Duration = forever) uses Clock, tasks {
   }
 
   // A delay counts from the end of the attempt.
-  claim before Schedule.record(_, _, _, ended) {
+  claim before Schedule.count_attempt(_, _, _, ended) {
     last timing.now returned now
       and now == ended
       and after Queue.attempt returned _ { timing.now called }
   }
 
   // A fault is only counted if the task still wasn't canceled when the handler ended.
-  claim before Schedule.record(_, _, fault, _) {
+  claim before Schedule.count_attempt(_, _, fault, _) {
     fault is none
       or (last Lookout.is_canceled returned false
         and after Queue.attempt returned _ { Lookout.is_canceled called })
   }
 
   // A pass is never thrown away, and a fault only is after a cancel.
-  claim after Queue.attempt returned none { Schedule.record called }
+  claim after Queue.attempt returned none { Schedule.count_attempt called }
   claim after Queue.attempt returned some(_) {
-    Schedule.record called or Lookout.is_canceled returned true
+    Schedule.count_attempt called or Lookout.is_canceled returned true
   }
 
   // A probe whose attempt was interrupted isn't left at the front, to hold up the next run too.
@@ -407,13 +408,15 @@ pub fn Queue.run(edit self, time_limit: Duration = forever) uses Clock, tasks {
   claim before Schedule.postpone(_, turn, _) {
     last Queue.attempt(_, position) returned some(_)
       and turn.position == position
-      and Queue.attempt.calls.size == Schedule.record.calls.size + 1
+      and Queue.attempt.calls.size == Schedule.count_attempt.calls.size + 1
       and last Lookout.is_canceled returned true
       and Schedule.postpone never called
   }
 
-  // Each attempt is recorded before the next one starts.
-  claim before Queue.attempt(_, _) { Queue.attempt.calls.size == Schedule.record.calls.size }
+  // Each attempt is counted before the next one starts.
+  claim before Queue.attempt(_, _) {
+    Queue.attempt.calls.size == Schedule.count_attempt.calls.size
+  }
 
   // No attempt starts once a cancel has arrived.
   claim before Queue.attempt(_, _) {
@@ -448,7 +451,7 @@ pub fn Queue.run(edit self, time_limit: Duration = forever) uses Clock, tasks {
       return
     }
 
-    @schedule.record(turn, fault, ended)
+    @schedule.count_attempt(turn, fault, ended)
   }
 }
 

@@ -100,7 +100,7 @@ pub fn Record.resumed_line(
   pads = footprint.of(fixture, probe, revised)
   if not is_repaired
       and @lines.get(probe) is some(line)
-      and footprint.is_unchanged(line.pads, pads, @tolerance) {
+      and footprint.still_covers(line.pads, pads, @tolerance) {
     // A line keeps the revision that it passed or failed on, so that small shifts add up.
     return if line.outcome == :pending { Line { ..line, pads } } else { line }
   }

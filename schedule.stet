@@ -226,8 +226,8 @@ pub fn Schedule.request(edit self, probe: Str) fails RequestError {
   @requests.push(requested)
 }
 
-// Records the attempt for this turn. It ended at `now`, with a fault if it failed.
-pub fn Schedule.record(edit self, taken: Turn, fault: Fault?, now: MonotonicTime) {
+// Counts the attempt for this turn. It ended at `now`, with a fault if it failed.
+pub fn Schedule.count_attempt(edit self, taken: Turn, fault: Fault?, now: MonotonicTime) {
   proved require @has_turn(taken)
 
   spec position = taken.position

@@ -6,7 +6,7 @@ test "a probe that keeps failing waits longer each time, and then fails" {
   while schedule.next() is some(turn) {
     delays.push(turn.due - now)
     now = turn.due + 70ms  // The delay counts from the end of an attempt.
-    schedule.record(turn, :busy, now)
+    schedule.count_attempt(turn, :busy, now)
   }
 
   expect delays == [0s, 1s, 2s, 3s]
@@ -21,7 +21,7 @@ test "other probes go ahead of a retry, and ties go in the order queued" {
   for fault in faults {
     turn = schedule.next() else panic("the schedule ended early")
     order.push(turn.position)
-    schedule.record(turn, fault, now)
+    schedule.count_attempt(turn, fault, now)
   }
 
   expect order == [0, 1, 2, 0, 2]
@@ -31,11 +31,11 @@ test "other probes go ahead of a retry, and ties go in the order queued" {
 test "a turn that's taken out of order leaves the others in theirs" {
   now = Clock.monotonic()
   var schedule = Schedule(["P1", "P2", "P3", "P4", "P5"], four_tries, now), order = List<Int>()
-  schedule.record(Turn { position: 2, due: now }, none, now)
+  schedule.count_attempt(Turn { position: 2, due: now }, none, now)
   schedule.postpone(Turn { position: 1, due: now }, now)
   while schedule.next() is some(turn) {
     order.push(turn.position)
-    schedule.record(turn, none, now)
+    schedule.count_attempt(turn, none, now)
   }
 
   expect order == [0, 3, 4, 1]
@@ -48,9 +48,9 @@ test "a schedule with no probes has nothing to do" {
 test "a resumed schedule keeps each wait and each overdue probe's place, on any clock" {
   start = Clock.monotonic()
   var schedule = Schedule(["P1", "P2", "P3", "P4"], four_tries, start)
-  schedule.record(Turn { position: 0, due: start }, :busy, start)
-  schedule.record(Turn { position: 1, due: start }, none, start)
-  schedule.record(Turn { position: 2, due: start }, :busy, start + 2s)
+  schedule.count_attempt(Turn { position: 0, due: start }, :busy, start)
+  schedule.count_attempt(Turn { position: 1, due: start }, none, start)
+  schedule.count_attempt(Turn { position: 2, due: start }, :busy, start + 2s)
   standings = schedule.standings(start + 2.5s)
   expect standings.map(standing => standing.wait) == [-1.5s, 0s, 500ms, -2.5s]
 
@@ -59,7 +59,7 @@ test "a resumed schedule keeps each wait and each overdue probe's place, on any 
   expect resumed.rechecks == schedule.rechecks
   while resumed.next() is some(turn) {
     turns.push((turn.position, turn.due - now))
-    resumed.record(turn, none, now)
+    resumed.count_attempt(turn, none, now)
   }
 
   expect turns == [(3, -2.5s), (0, -1.5s), (2, 500ms)]
