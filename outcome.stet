@@ -21,8 +21,9 @@ Fault is Shown {
 
 pub type Outcome = passed | failed | pending
 
-// One line of a report. A probe that passed on a retry keeps its last_fault, since a contact that
-// only works sometimes is worth a look.
+// One line of a report, as callers see it. Inside the package, a ScheduledLine adds the probe's
+// next turn, and a SavedLine adds its pads too. A probe that passed on a retry keeps its
+// last_fault, since a contact that only works sometimes is worth a look.
 pub data Recheck { probe: Text, outcome: Outcome, attempts: Int, last_fault: Fault? }
 
 Recheck is Shown {

@@ -11,7 +11,7 @@ import ./fixture
 import ./footprint { Footprint }
 import ./handler { StoredHandler }
 import ./outcome
-import ./record { Line, Record }
+import ./record { Record, SavedLine }
 import ./retry
 import ./revision
 import ./schedule { Schedule }
@@ -176,7 +176,7 @@ fn Queue.from_record(
   // Each line is carried over or starts afresh, by the rule, and its wait counts from now.
   claim if succeeds {
     last timing.now returned now and every position, recheck in result.report() {
-      any line: Line {
+      any line: SavedLine {
         saved.resumes_as(line, recheck.probe, fixture, revised, repaired.has(recheck.probe))
           and line.shows(recheck)
           and identical(line.pads, result.footprints[position])
@@ -222,7 +222,7 @@ fn Queue.from_record(
   lines =
     probes.map(probe => saved.resumed_line(probe.name, fixture, revised, repairs.has(probe.name)))
   retry = saved.retry()
-  standings = List.filled_by(probes.size, at => lines[at].standing(probes[at].name, retry))
+  scheduled = List.filled_by(probes.size, at => lines[at].to_scheduled(probes[at].name, retry))
   footprints = lines.map(line => line.pads)
   prove every at, probe in probes {
     footprint.shows_every_moved_pad(footprints[at], probe, tolerance)
@@ -235,7 +235,7 @@ fn Queue.from_record(
 
   // The clock is read last, so that the time that all this takes doesn't come out of a wait.
   handlers = probes.map(probe => StoredHandler(probe, handler_for))
-  schedule = Schedule.resume(standings, retry, timing.now())
+  schedule = Schedule.resume(scheduled, retry, timing.now())
   prove every at, stored in handlers {
     stored.made_for == probes[at]
       and schedule.rechecks[at].probe == probes[at].name
@@ -268,9 +268,9 @@ fn Queue.record_at(self, now: MonotonicTime) -> Record {
     result.lines.get(@report()[turn.position].probe)?.request == number
   }
 
-  var lines = Map<Text, Line>()
-  for position, standing in @schedule.standings(now) {
-    lines[standing.recheck.probe] = Line(standing, @footprints[position])
+  var lines = Map<Text, SavedLine>()
+  for position, scheduled in @schedule.lines_at(now) {
+    lines[scheduled.recheck.probe] = SavedLine(scheduled, @footprints[position])
   }
 
   Record(@tolerance, @schedule.retry, lines)
@@ -486,7 +486,7 @@ internal proof fn an_unchanged_queue_keeps_its_lines(
   revised: Revision,
   now: MonotonicTime,
   position: Size,
-  line: Line,
+  line: SavedLine,
 ) {
   require queue.is_for(fixture, revised) and position < queue.report().size
 

@@ -9,7 +9,7 @@ import ./footprint { Footprint }
 import ./outcome { Fault, Outcome, Recheck }
 import ./retry { Count, Retry }
 import ./revision { Revision, Tolerance }
-import ./schedule { Standing }
+import ./schedule { ScheduledLine }
 
 const marker = "recheck-record "
 
@@ -26,9 +26,9 @@ ResumeError is Shown {
   }
 }
 
-// One queued probe, as in a Standing. `pads` is for the line's own revision. A record from before
-// there were requests has neither of the last two fields.
-pub data Line {
+// A ScheduledLine as a record holds it: filed under the probe's name, and with its pads on the
+// line's own revision. A record from before there were requests has neither of the last two fields.
+pub data SavedLine {
   outcome: Outcome,
   attempts: Int,
   last_fault: Fault?,
@@ -44,28 +44,28 @@ pub type Record {
   first_delay: Seconds,
   max_delay: Seconds,
   max_attempts: Count,
-  pub readonly lines: Map<Text, Line>,
+  pub readonly lines: Map<Text, SavedLine>,
 }
   claim @first_delay > 0s and @max_delay > 0s
   claim every _, line in @lines { line.is_possible(@max_attempts) }
 
 Record is Json { is_saved = true }
 
-pub fn Line.new(standing: Standing, pads: Footprint) -> Line {
-  Recheck { outcome, attempts, last_fault, .. } = standing.recheck
-  Standing { wait, was_interrupted, request, .. } = standing
-  Line { outcome, attempts, last_fault, wait, pads, was_interrupted, request }
+pub fn SavedLine.new(scheduled: ScheduledLine, pads: Footprint) -> SavedLine {
+  Recheck { outcome, attempts, last_fault, .. } = scheduled.recheck
+  ScheduledLine { wait, was_interrupted, request, .. } = scheduled
+  SavedLine { outcome, attempts, last_fault, wait, pads, was_interrupted, request }
 }
 
-pub fn Line.standing(self, probe: Str, retry: Retry) -> Standing {
+pub fn SavedLine.to_scheduled(self, probe: Str, retry: Retry) -> ScheduledLine {
   recheck = Recheck { probe, outcome: @outcome, attempts: @attempts, last_fault: @last_fault }
 
   // Where the record doesn't say, a probe counts as interrupted unless its wait rules that out.
   was_interrupted = @was_interrupted else (@wait <= retry.delay_after(1))
-  Standing { recheck, wait: @wait, was_interrupted, request: @request }
+  ScheduledLine { recheck, wait: @wait, was_interrupted, request: @request }
 }
 
-pub fn Line.is_possible(self, max_attempts: Int) -> Bool {
+pub fn SavedLine.is_possible(self, max_attempts: Int) -> Bool {
   match @outcome {
     :pending => 0 <= @attempts < max_attempts
     :passed => 1 <= @attempts <= max_attempts
@@ -73,7 +73,7 @@ pub fn Line.is_possible(self, max_attempts: Int) -> Bool {
   }
 }
 
-pub fn Record.new(tolerance: Tolerance, retry: Retry, take lines: Map<Text, Line>) -> Record {
+pub fn Record.new(tolerance: Tolerance, retry: Retry, take lines: Map<Text, SavedLine>) -> Record {
   proved require every _, line in lines { line.is_possible(retry.max_attempts) }
 
   Retry { first_delay, max_delay, max_attempts } = retry
@@ -91,7 +91,7 @@ pub fn Record.resumed_line(
   fixture: Fixture,
   revised: Revision,
   is_repaired: Bool,
-) -> Line {
+) -> SavedLine {
   proved require fixture.has_probe(probe)
 
   claim @resumes_as(result, probe, fixture, revised, is_repaired)
@@ -102,11 +102,11 @@ pub fn Record.resumed_line(
       and @lines.get(probe) is some(line)
       and footprint.still_covers(line.pads, pads, @tolerance) {
     // A line keeps the revision that it passed or failed on, so that small shifts add up.
-    return if line.outcome == :pending { Line { ..line, pads } } else { line }
+    return if line.outcome == :pending { SavedLine { ..line, pads } } else { line }
   }
 
   // A request stands until the probe's next attempt, even if that's now a first one.
-  Line { ..Line(schedule.untried(probe), pads), request: @lines.get(probe)?.request }
+  SavedLine { ..SavedLine(schedule.untried(probe), pads), request: @lines.get(probe)?.request }
 }
 
 pub fn Record.encode(self) -> Text { sealed(json.encode(self)) }
@@ -127,7 +127,7 @@ fn unsealed(text: Str) -> Str fails ResumeError {
 // The size shows any cut, and the checksum shows any changed character that leaves the size alone.
 fn seal_of(body: Str) -> Text { "{body.size}:{crc.crc64(0, body).hex(16)}" }
 
-pub spec fn Line.shows(self, recheck: Recheck) -> Bool {
+pub spec fn SavedLine.shows(self, recheck: Recheck) -> Bool {
   @outcome == recheck.outcome
     and @attempts == recheck.attempts
     and @last_fault == recheck.last_fault
@@ -136,7 +136,7 @@ pub spec fn Line.shows(self, recheck: Recheck) -> Bool {
 // The rule for resuming: a probe's line is carried over exactly, or else it starts afresh.
 pub spec fn Record.resumes_as(
   self,
-  line: Line,
+  line: SavedLine,
   probe: Str,
   fixture: Fixture,
   revised: Revision,

@@ -6,15 +6,21 @@ fn sample() -> Record {
     ("G", Site { built: Place { x: 1000, y: 0 }, revised: Place { x: 1200, y: -3 } }),
     ("R", Site { built: Place { x: 3000, y: 0 }, revised: none }),
   ])
-  lines: Map<Text, Line> = Map.of_pairs([
-    ("P1", Line { outcome: :passed, attempts: 1, last_fault: none, wait: 0s, pads }),
+  lines: Map<Text, SavedLine> = Map.of_pairs([
+    ("P1", SavedLine { outcome: :passed, attempts: 1, last_fault: none, wait: 0s, pads }),
     (
       "P2",
-      Line { outcome: :failed, attempts: 2, last_fault: :poor_contact(900), wait: 0s, pads: Map() },
+      SavedLine {
+        outcome: :failed,
+        attempts: 2,
+        last_fault: :poor_contact(900),
+        wait: 0s,
+        pads: Map(),
+      },
     ),
     (
       "P3",
-      Line {
+      SavedLine {
         outcome: :pending,
         attempts: 1,
         last_fault: :other("é \"\n"),
@@ -22,7 +28,7 @@ fn sample() -> Record {
         pads: Map(),
       },
     ),
-    ("P4", Line { outcome: :pending, attempts: 1, last_fault: :busy, wait: 1us, pads: Map() }),
+    ("P4", SavedLine { outcome: :pending, attempts: 1, last_fault: :busy, wait: 1us, pads: Map() }),
   ])
 
   Record { tolerance: 50, first_delay: 1s, max_delay: 30s, max_attempts: 2, lines }
@@ -40,7 +46,16 @@ test "names, faults, waits, places and requests come back exactly" (
   was_interrupted: Bool?,
   request: Int?,
 ) {
-  line = Line { outcome: :pending, attempts: 1, last_fault, wait, pads, was_interrupted, request }
+  line = SavedLine {
+    outcome: :pending,
+    attempts: 1,
+    last_fault,
+    wait,
+    pads,
+    was_interrupted,
+    request,
+  }
+
   record = Record { ..sample(), lines: Map.of_pairs([(name, line)]) }
   expect Record.decode(record.encode()) == record
   expect not record.encode().contains("\n")
@@ -90,7 +105,7 @@ test "a record that the first release wrote still opens" {
 }
 
 fn counts_as_interrupted(was_interrupted: Bool?, wait: Duration) -> Bool {
-  line = Line {
+  line = SavedLine {
     outcome: :pending,
     attempts: 1,
     last_fault: :busy,
@@ -99,7 +114,7 @@ fn counts_as_interrupted(was_interrupted: Bool?, wait: Duration) -> Bool {
     was_interrupted,
   }
 
-  line.standing("P1", Retry { first_delay: 1s }).was_interrupted
+  line.to_scheduled("P1", Retry { first_delay: 1s }).was_interrupted
 }
 
 test counts_as_interrupted {

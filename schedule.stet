@@ -7,10 +7,11 @@ import ./retry { Retry }
 // The next attempt for the recheck at this position, and whether its last one was interrupted.
 pub data Turn { position: Size, due: MonotonicTime, was_interrupted: Bool = false }
 
-// How one probe stands at some moment. If it's pending, `wait` is the time until it's due, which is
-// negative once it's overdue, so that it keeps its place. Otherwise `wait` is zero. If it's been
-// asked to go first, `request` is a number that's higher for a later request.
-pub data Standing {
+// A line of the report, with the probe's place in the schedule at some moment. If it's pending,
+// `wait` is the time until it's due, which is negative once it's overdue, so that it keeps its
+// place. Otherwise `wait` is zero. If it's been asked to go first, `request` is a number that's
+// higher for a later request.
+pub data ScheduledLine {
   recheck: Recheck,
   wait: Duration,
   was_interrupted: Bool = false,
@@ -69,38 +70,38 @@ pub fn Schedule.new(probes: [Text], retry: Retry, now: MonotonicTime) -> Schedul
 }
 
 // Returns a schedule in which the probes stand like this now.
-pub fn Schedule.resume(standings: [Standing], retry: Retry, now: MonotonicTime) -> Schedule {
-  proved require every standing in standings { is_within_limit(standing.recheck, retry) }
+pub fn Schedule.resume(lines: [ScheduledLine], retry: Retry, now: MonotonicTime) -> Schedule {
+  proved require every line in lines { is_within_limit(line.recheck, retry) }
 
-  claim result.retry == retry and result.rechecks.size == standings.size
-  claim every position, standing in standings { result.rechecks[position] == standing.recheck }
-  claim every turn in result.turns.items() { turn.due == now + standings[turn.position].wait }
+  claim result.retry == retry and result.rechecks.size == lines.size
+  claim every position, line in lines { result.rechecks[position] == line.recheck }
+  claim every turn in result.turns.items() { turn.due == now + lines[turn.position].wait }
   claim every turn in result.turns.items() {
-    turn.was_interrupted == standings[turn.position].was_interrupted
-      and result.requests.has(turn) == (standings[turn.position].request is not none)
+    turn.was_interrupted == lines[turn.position].was_interrupted
+      and result.requests.has(turn) == (lines[turn.position].request is not none)
   }
 
   claim every j in 0..result.requests.size {
     every i in 0..j {
-      standings[result.requests[i].position].request is some(earlier)
-        and standings[result.requests[j].position].request is some(later)
+      lines[result.requests[i].position].request is some(earlier)
+        and lines[result.requests[j].position].request is some(later)
         and earlier <= later
     }
   }
 
   var turns = Heap<Turn>(), numbered = List<(Int, Turn)>()
-  for position, standing in standings {
+  for position, line in lines {
     invariant every turn in turns.items() {
-      turn.position < position and turn.due == now + standings[turn.position].wait
+      turn.position < position and turn.due == now + lines[turn.position].wait
     }
 
     invariant every entry in numbered {
-      turns.items().has(entry.1) and standings[entry.1.position].request == entry.0
+      turns.items().has(entry.1) and lines[entry.1.position].request == entry.0
     }
 
     invariant every turn in turns.items() {
-      turn.was_interrupted == standings[turn.position].was_interrupted
-        and if standings[turn.position].request is some(number) { numbered.has((number, turn)) }
+      turn.was_interrupted == lines[turn.position].was_interrupted
+        and if lines[turn.position].request is some(number) { numbered.has((number, turn)) }
     }
 
     invariant every j in 0..numbered.size {
@@ -109,50 +110,50 @@ pub fn Schedule.resume(standings: [Standing], retry: Retry, now: MonotonicTime) 
 
     invariant every done in 0..position {
       turns.items().count(turn => turn.position == done)
-        == Int(standings[done].recheck.outcome == :pending)
+        == Int(lines[done].recheck.outcome == :pending)
     }
 
-    if standing.recheck.outcome == :pending {
-      turn = Turn { position, due: now + standing.wait, was_interrupted: standing.was_interrupted }
+    if line.recheck.outcome == :pending {
+      turn = Turn { position, due: now + line.wait, was_interrupted: line.was_interrupted }
       turns.push(turn, comes_first)
-      if standing.request is some(number) { numbered.push((number, turn)) }
+      if line.request is some(number) { numbered.push((number, turn)) }
     }
   }
 
   numbered.sort_by(((number, _)) => number)
   requests = numbered.map(((_, turn)) => turn)
-  Schedule { retry, rechecks: standings.map(standing => standing.recheck), turns, requests }
+  Schedule { retry, rechecks: lines.map(line => line.recheck), turns, requests }
 }
 
-pub fn untried(probe: Str) -> Standing {
-  Standing {
+pub fn untried(probe: Str) -> ScheduledLine {
+  ScheduledLine {
     recheck: Recheck { probe, outcome: :pending, attempts: 0, last_fault: none },
     wait: 0s,
   }
 }
 
-// Returns how each probe stands now, in the order of `rechecks`.
-pub fn Schedule.standings(self, now: MonotonicTime) -> List<Standing> {
+// Returns each probe's line as it stands now, in the order of `rechecks`.
+pub fn Schedule.lines_at(self, now: MonotonicTime) -> List<ScheduledLine> {
   claim result.size == @rechecks.size
-  claim every position, standing in result { standing.recheck == @rechecks[position] }
+  claim every position, line in result { line.recheck == @rechecks[position] }
   claim every turn in @turns.items() { result[turn.position].wait == turn.due - now }
   claim every turn in @turns.items() {
     result[turn.position].was_interrupted == turn.was_interrupted
   }
 
   claim every number, turn in @requests { result[turn.position].request == number }
-  claim every position, standing in result {
-    standing.request is none or @requests.any(turn => turn.position == position)
+  claim every position, line in result {
+    line.request is none or @requests.any(turn => turn.position == position)
   }
 
-  var standings = @rechecks.map(recheck => Standing { recheck, wait: 0s })
+  var lines = @rechecks.map(recheck => ScheduledLine { recheck, wait: 0s })
   for turn in @turns.unordered() {
-    standings[turn.position].wait = turn.due - now
-    standings[turn.position].was_interrupted = turn.was_interrupted
+    lines[turn.position].wait = turn.due - now
+    lines[turn.position].was_interrupted = turn.was_interrupted
   }
 
-  for number, turn in @requests { standings[turn.position].request = number }
-  standings
+  for number, turn in @requests { lines[turn.position].request = number }
+  lines
 }
 
 // Returns the turn that's due first, which may be in the future.
@@ -386,7 +387,7 @@ pub proof fn resuming_keeps_every_turn(
   saved_at: MonotonicTime,
   resumed_at: MonotonicTime,
 ) {
-  spec resumed = Schedule.resume(schedule.standings(saved_at), schedule.retry, resumed_at)
+  spec resumed = Schedule.resume(schedule.lines_at(saved_at), schedule.retry, resumed_at)
 
   claim resumed.rechecks == schedule.rechecks
   claim every was in schedule.turns.items() {

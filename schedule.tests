@@ -51,11 +51,11 @@ test "a resumed schedule keeps each wait and each overdue probe's place, on any 
   schedule.count_attempt(Turn { position: 0, due: start }, :busy, start)
   schedule.count_attempt(Turn { position: 1, due: start }, none, start)
   schedule.count_attempt(Turn { position: 2, due: start }, :busy, start + 2s)
-  standings = schedule.standings(start + 2.5s)
-  expect standings.map(standing => standing.wait) == [-1.5s, 0s, 500ms, -2.5s]
+  lines = schedule.lines_at(start + 2.5s)
+  expect lines.map(line => line.wait) == [-1.5s, 0s, 500ms, -2.5s]
 
   now = start + each(-24h, 0s, 24h)
-  var resumed = Schedule.resume(standings, four_tries, now), turns = List<(Int, Duration)>()
+  var resumed = Schedule.resume(lines, four_tries, now), turns = List<(Int, Duration)>()
   expect resumed.rechecks == schedule.rechecks
   while resumed.next() is some(turn) {
     turns.push((turn.position, turn.due - now))
