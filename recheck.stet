@@ -183,7 +183,8 @@ fn Queue.from_record(
           and result.schedule.is_due_at(position, now + line.wait)
           and result.schedule.is_marked(
             position,
-            line.was_interrupted else (line.wait <= saved.retry().delay_after(1)),
+            line.was_interrupted
+              else (line.wait <= min(saved.retry().first_delay, saved.retry().max_delay)),
             line.request is not none,
           )
       }

@@ -61,7 +61,7 @@ pub fn SavedLine.to_scheduled(self, probe: Str, retry: Retry) -> ScheduledLine {
   recheck = Recheck { probe, outcome: @outcome, attempts: @attempts, last_fault: @last_fault }
 
   // Where the record doesn't say, a probe counts as interrupted unless its wait rules that out.
-  was_interrupted = @was_interrupted else (@wait <= retry.delay_after(1))
+  was_interrupted = @was_interrupted else (@wait <= retry.interruption_wait())
   ScheduledLine { recheck, wait: @wait, was_interrupted, request: @request }
 }
 

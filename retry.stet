@@ -23,6 +23,11 @@ pub fn Retry.delay_after(self, failures: Count) -> Duration {
   min(delay, @max_delay)
 }
 
+// Returns how long a probe waits after an interrupted attempt, however often it has failed. Neither
+// a schedule nor a record keeps when that attempt ended, so they work it out from this. Changing it
+// would change what old records mean.
+internal fn Retry.interruption_wait(self) -> Duration { min(@first_delay, @max_delay) }
+
 spec fn doubled(start: Int, times: Int) -> Int {
   claim if start > 0 { result > 0 }
 

@@ -177,7 +177,7 @@ pub fn Schedule.next(self) -> Turn? {
 }
 
 // Returns the latest of the requested turns that may start now. One that was interrupted may not
-// while a turn is left that was due when that attempt ended, which is one wait before its own.
+// while a turn is left that was already due.
 pub fn Schedule.requested_turn(self, now: MonotonicTime) -> Turn? {
   claim result == @requests.last_where(turn => @may_start(turn, now))
   claim if result is some(turn) {
@@ -188,9 +188,14 @@ pub fn Schedule.requested_turn(self, now: MonotonicTime) -> Turn? {
 
   earliest = try @next()
   @requests.last_where(turn => {
-    turn.due <= now
-      and (not turn.was_interrupted or turn.due - earliest.due < @retry.delay_after(1))
+    turn.due <= now and not (turn.was_interrupted and @was_already_due(earliest, interrupted: turn))
   })
+}
+
+// Whether `other` was due when the interrupted attempt ended. `postpone` put the interrupted
+// probe's turn one wait after that.
+fn Schedule.was_already_due(self, other: Turn, interrupted: Turn) -> Bool {
+  interrupted.due - other.due >= @retry.interruption_wait()
 }
 
 // Asks for this probe's coming turn to go first. It doesn't change when that's due.
@@ -301,7 +306,7 @@ pub fn Schedule.postpone(edit self, taken: Turn, now: MonotonicTime) {
   }
 
   // A request can take it past just the probes that weren't already due.
-  claim if now + @retry.delay_after(1) < MonotonicTime.distant_future() {
+  claim if now + min(@retry.first_delay, @retry.max_delay) < MonotonicTime.distant_future() {
     every postponed in @turns.items() {
       every other in @turns.items() {
         if postponed.position == position { @stays_behind(postponed, other) == (other.due <= now) }
@@ -312,7 +317,7 @@ pub fn Schedule.postpone(edit self, taken: Turn, now: MonotonicTime) {
   prove @turns.items().count(turn => turn.position == position) >= 1
   prove @rechecks[position].outcome == :pending
   remove_turn(edit @turns, edit @requests, taken)
-  due = now + @retry.delay_after(1)
+  due = now + @retry.interruption_wait()
   @turns.push(Turn { position: taken.position, due, was_interrupted: true }, comes_first)
 }
 
