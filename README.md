@@ -213,7 +213,7 @@ Each of these has the limits that are listed under "Where the proofs stop".
 ### Where the proofs stop
 - The proofs about queues are checked with the handlers in demo/, bench/ and test/, some of which wait, and not with yours. They assume that neither a handler nor `handler_for` makes or runs a queue.
 - It's only tested that `handler_for` is called once with each `AffectedProbe`, and that the handler it returns is the one that's stored and called.
-- The functions in timing.stet that sleep, give other tasks their turns and check for a cancel are only tested.
+- The functions in timing.stet that sleep, give way to other tasks and check for a cancel are only tested.
 - The proofs cover what goes into a record, and how a queue is made from one. It's only tested that `save` and `resume` carry that through the record's text, and that `resume` uses the other arguments that you gave it.
 - The proofs say what's true when `run` returns, and not that it ever does.
 - Those about an interrupted or a saved wait leave out one that runs to the end of the clock's range, some 18,000 years away.

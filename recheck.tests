@@ -248,7 +248,7 @@ test "a time limit leaves probes pending, and lets the handler in hand finish" {
   })
 }
 
-// A driver that blocks until the fixture answers gives no other task a turn.
+// A driver that blocks until the fixture answers lets no other task run.
 test "a cancel gets through between handlers that never wait" {
   sim.set_max_delay(0ms)
   (fixture, revised) = sample_change()

@@ -3,10 +3,18 @@
 
 import tasks
 
-// A stop is raised by another task, and takes a turn for each task that passes it on: two for
+// A stop is raised by another task, and takes a yield for each task that passes it on: two for
 // `cancel_when`, three for a race, and more if those are nested. Until then, this one isn't
 // canceled.
-const turns_for_a_stop = 8
+const yields_for_a_stop = 8
+
+// How many rounds of yields a run tries before it carries on anyway, so that tasks that block
+// without a rest can't hold it up forever.
+const max_rounds = 8
+
+// How much shorter each round is than the last. Queues that run at once can be a yield out of step,
+// so a lead of one isn't enough to put the one that has waited longest ahead.
+const head_start = 2
 
 // While tasks are busy, the runtime only checks its timers and signals about this often.
 const poll_interval = 1ms
@@ -20,7 +28,7 @@ pub fn now() -> MonotonicTime uses Clock {
 // This may end early, so look at the clock again afterward.
 pub fn sleep(time: Duration) uses tasks { _ = tasks.sleep(time) }
 
-// Watches for a stop during one run. It remembers when it last gave other tasks their turns, so
+// Watches for a stop during one run. It remembers when it last gave way to other tasks, so
 // that quick handlers don't each pay for that.
 pub type Lookout { gave_way_at: MonotonicTime }
 
@@ -45,19 +53,19 @@ fn Lookout.catch_up(edit self) uses Clock, tasks {
   @gave_way_at = Clock.monotonic()
 }
 
-// Gives other tasks enough turns to pass a stop on. `tasks.yield_now` gives them one at most, and
-// a real sleep would make every attempt late.
+// Yields to other tasks often enough for them to pass a stop on. `tasks.yield_now` yields once at
+// most, and a real sleep would make every attempt late.
 fn give_way() uses Clock, tasks {
-  // If another task blocks, a stop may come meanwhile, so the count starts again. It's shorter each
+  // If another task blocks, a stop may come meanwhile, so a new round starts. It's shorter each
   // time, so that among queues that run at once, the one that has waited longest goes next.
-  for restarts_left in reverse 0..turns_for_a_stop {
-    if give_turns(turns_for_a_stop + 2 * restarts_left) == :done { return }
+  for rounds_left in reverse 0..max_rounds {
+    if yield_times(yields_for_a_stop + head_start * rounds_left) == :done { return }
   }
 }
 
-type TurnsEnd = done | another_blocked
+type RoundEnd = done | another_blocked
 
-fn give_turns(count: Int) -> TurnsEnd uses Clock, tasks {
+fn yield_times(count: Int) -> RoundEnd uses Clock, tasks {
   for _ in 0..count {
     start = Clock.monotonic()
     if tasks.sleep(0s) is not :woke { break }

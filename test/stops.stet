@@ -83,7 +83,7 @@ fn until_stopped(
     :deadline => tasks.limit_waits(time, work)
     :cancel => tasks.cancel_when(work, () => _ = tasks.sleep(time))
     :race => tasks.race(work, () => tasks.sleep(time)).0
-    // A race's last side starts first, so this timer isn't set until the run gives it a turn.
+    // A race's last side starts first, so this timer isn't set until the run gives way.
     :timer_first => tasks.race(() => tasks.sleep(time), work).1
     :nested_race =>
       tasks.race(work, () => in_a_race(() => in_a_race(() => _ = tasks.sleep(time)))).0
