@@ -14,7 +14,7 @@ import ./outcome
 import ./record { Record, SavedLine }
 import ./retry
 import ./revision
-import ./schedule { Schedule }
+import ./schedule { Schedule, ScheduledLine }
 import ./timing { Lookout }
 
 pub type Pad = revision.Pad
@@ -80,11 +80,7 @@ pub fn Queue.new(
   handler_for: fn(AffectedProbe) -> Handler,
   retry: Retry = Retry {},
 ) -> Queue uses Clock {
-  claim every name: Text {
-    result.report().any(recheck => recheck.probe == name)
-      == fixture.is_affected(name, revised, tolerance)
-  }
-
+  claim result.has_just_the_affected(fixture, revised, tolerance)
   claim every recheck in result.report() {
     recheck.outcome == :pending and recheck.attempts == 0 and recheck.last_fault is none
   }
@@ -96,33 +92,24 @@ pub fn Queue.new(
 
   claim result.is_for(fixture, revised)
 
-  // The first attempts are due at once.
-  claim before Schedule.new(_, _, due) { timing.now returned due }
+  // The first attempts are due at once, and none is requested or counts as interrupted.
+  claim last timing.now returned now and every position in 0..result.report().size {
+    result.schedule.is_due_at(position, now)
+      and result.schedule.is_marked(position, was_interrupted: false, is_requested: false)
+  }
 
   // One handler is stored for each probe, whose pads are listed truly, and none is called yet.
   claim before StoredHandler.new(probe, _) {
     fixture.lists_its_changed_pads(probe, revised, tolerance)
   }
 
-  claim every stored in result.handlers {
-    fixture.lists_its_changed_pads(stored.made_for, revised, tolerance)
-  }
-
   claim StoredHandler.new.calls.size == result.report().size
   claim StoredHandler.call never called
 
   probes = fixture.affected_by(revised, tolerance)
-  handlers = probes.map(probe => StoredHandler(probe, handler_for))
+  scheduled = probes.map(probe => schedule.untried(probe.name))
   footprints = probes.map(probe => footprint.of(fixture, probe.name, revised))
-  prove every at, probe in probes {
-    footprint.shows_every_moved_pad(footprints[at], probe, tolerance)
-      and footprint.shows_no_other_pad(footprints[at], probe, tolerance)
-  } by {
-    footprint.agrees_with_the_handler(footprints[at], probe, fixture, revised, tolerance)
-  }
-
-  schedule = Schedule(probes.map(probe => probe.name), retry, timing.now())
-  Queue { schedule, handlers, tolerance, footprints }
+  Queue.assemble(fixture, revised, tolerance, retry, probes, scheduled, footprints, handler_for)
 }
 
 // Makes the queue that `new` would, with the record's tolerance and retry settings. A probe keeps
@@ -157,19 +144,7 @@ fn Queue.from_record(
   }
 
   // The record has no say in which probes are queued.
-  claim if succeeds {
-    every name: Text {
-      result.report().any(recheck => recheck.probe == name)
-        == fixture.is_affected(name, revised, tolerance)
-    }
-  }
-
-  claim if succeeds {
-    every stored in result.handlers {
-      fixture.lists_its_changed_pads(stored.made_for, revised, tolerance)
-    }
-  }
-
+  claim if succeeds { result.has_just_the_affected(fixture, revised, tolerance) }
   claim StoredHandler.new.calls.size == if succeeds { result.report().size } else { 0 }
   claim StoredHandler.call never called
 
@@ -225,9 +200,41 @@ fn Queue.from_record(
   retry = saved.retry()
   scheduled = List.filled_by(probes.size, at => lines[at].to_scheduled(probes[at].name, retry))
   footprints = lines.map(line => line.pads)
+  Queue.assemble(
+    fixture, revised, saved.tolerance, retry, probes, scheduled, footprints, handler_for,
+  )
+}
+
+// Makes a queue of these probes, given each one's line and footprint in the same order. Only the
+// proof looks at `fixture` and `revised`.
+fn Queue.assemble(
+  fixture: Fixture,
+  revised: Revision,
+  tolerance: Tolerance,
+  retry: Retry,
+  probes: [AffectedProbe],
+  scheduled: [ScheduledLine],
+  take footprints: List<Footprint>,
+  handler_for: fn(AffectedProbe) -> Handler,
+) -> Queue uses Clock {
+  proved require scheduled.size == probes.size and footprints.size == probes.size
+  proved require every j in 0..probes.size {
+    every i in 0..j { probes[i].name != probes[j].name }
+  }
+
+  proved require every at, probe in probes {
+    fixture.lists_its_changed_pads(probe, revised, tolerance)
+      and scheduled[at].recheck.probe == probe.name
+      and schedule.is_within_limit(scheduled[at].recheck, retry)
+      and footprint.still_fits(footprints[at], fixture, probe.name, revised, tolerance)
+      and if scheduled[at].recheck.outcome == :pending {
+        footprint.describes(footprints[at], fixture, probe.name, revised)
+      }
+  }
+
   prove every at, probe in probes {
     footprint.shows_every_moved_pad(footprints[at], probe, tolerance)
-      and if lines[at].outcome == :pending {
+      and if scheduled[at].recheck.outcome == :pending {
         footprint.shows_no_other_pad(footprints[at], probe, tolerance)
       }
   } by {
@@ -236,14 +243,7 @@ fn Queue.from_record(
 
   // The clock is read last, so that the time that all this takes doesn't come out of a wait.
   handlers = probes.map(probe => StoredHandler(probe, handler_for))
-  schedule = Schedule.resume(scheduled, retry, timing.now())
-  prove every at, stored in handlers {
-    stored.made_for == probes[at]
-      and schedule.rechecks[at].probe == probes[at].name
-      and schedule.rechecks[at].outcome == lines[at].outcome
-  }
-
-  Queue { schedule, handlers, tolerance: saved.tolerance, footprints }
+  Queue { schedule: Schedule(scheduled, retry, timing.now()), handlers, tolerance, footprints }
 }
 
 // Returns the queue's progress as one line of text, for `resume` to carry on from.
@@ -320,7 +320,6 @@ pub fn Queue.run(edit self, time_limit: Duration = forever) uses Clock, tasks {
 
   // It keeps its schedule, since a new one would forget each probe's wait.
   claim never uses Schedule.new except [StoredHandler.call]
-  claim never uses Schedule.resume except [StoredHandler.call]
 
   // Only the caller makes a request, so one that's used up stays used up.
   claim never uses Schedule.request except [StoredHandler.call]
@@ -471,6 +470,22 @@ fn Queue.attempt(self, position: Size) -> Fault? {
 
   @handlers[position].call(proof_only(@report()[position].probe)) catch fault { return fault }
   none
+}
+
+// It has just the probes that the revision affects, and each handler was told just its changed
+// pads.
+spec fn Queue.has_just_the_affected(
+  self,
+  fixture: Fixture,
+  revised: Revision,
+  tolerance: Int,
+) -> Bool {
+  (every name: Text {
+    @report().any(recheck => recheck.probe == name) == fixture.is_affected(name, revised, tolerance)
+  })
+    and every stored in @handlers {
+      fixture.lists_its_changed_pads(stored.made_for, revised, tolerance)
+    }
 }
 
 // Every line's pads still fit this fixture and revision, by the rule for carrying a line over.

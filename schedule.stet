@@ -59,18 +59,8 @@ pub type Schedule {
     }
   }
 
-// Returns a schedule in which every probe is pending, and due now.
-pub fn Schedule.new(probes: [Text], retry: Retry, now: MonotonicTime) -> Schedule {
-  claim result.retry == retry and result.rechecks.size == probes.size
-  claim every position, probe in probes { result.rechecks[position] == untried(probe).recheck }
-  claim every turn in result.turns.items() { turn.due == now and not turn.was_interrupted }
-  claim result.requests.is_empty()
-
-  Schedule.resume(probes.map(untried), retry, now)
-}
-
 // Returns a schedule in which the probes stand like this now.
-pub fn Schedule.resume(lines: [ScheduledLine], retry: Retry, now: MonotonicTime) -> Schedule {
+pub fn Schedule.new(lines: [ScheduledLine], retry: Retry, now: MonotonicTime) -> Schedule {
   proved require every line in lines { is_within_limit(line.recheck, retry) }
 
   claim result.retry == retry and result.rechecks.size == lines.size
@@ -377,7 +367,7 @@ pub spec fn Schedule.requested(self) -> [Turn] { @requests }
 pub spec fn Schedule.total_attempts(self) -> Int { @rechecks.sum(recheck => recheck.attempts) }
 
 // A probe is only given up on once it has had every attempt, and it never gets more.
-spec fn is_within_limit(recheck: Recheck, retry: Retry) -> Bool {
+pub spec fn is_within_limit(recheck: Recheck, retry: Retry) -> Bool {
   match recheck.outcome {
     :pending => 0 <= recheck.attempts < retry.max_attempts
     :passed => 1 <= recheck.attempts <= retry.max_attempts
@@ -392,7 +382,7 @@ pub proof fn resuming_keeps_every_turn(
   saved_at: MonotonicTime,
   resumed_at: MonotonicTime,
 ) {
-  spec resumed = Schedule.resume(schedule.lines_at(saved_at), schedule.retry, resumed_at)
+  spec resumed = Schedule(schedule.lines_at(saved_at), schedule.retry, resumed_at)
 
   claim resumed.rechecks == schedule.rechecks
   claim every was in schedule.turns.items() {

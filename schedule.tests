@@ -1,8 +1,12 @@
 const four_tries = Retry { first_delay: 1s, max_delay: 3s, max_attempts: 4 }
 
+fn untried_schedule(probes: [Text], now: MonotonicTime) -> Schedule {
+  Schedule(probes.map(untried), four_tries, now)
+}
+
 test "a probe that keeps failing waits longer each time, and then fails" {
   var now = Clock.monotonic(), delays = List<Duration>()
-  var schedule = Schedule(["P1"], four_tries, now)
+  var schedule = untried_schedule(["P1"], now)
   while schedule.next() is some(turn) {
     delays.push(turn.due - now)
     now = turn.due + 70ms  // The delay counts from the end of an attempt.
@@ -16,7 +20,7 @@ test "a probe that keeps failing waits longer each time, and then fails" {
 
 test "other probes go ahead of a retry, and ties go in the order queued" {
   now = Clock.monotonic()
-  var schedule = Schedule(["P1", "P2", "P3"], four_tries, now), order = List<Int>()
+  var schedule = untried_schedule(["P1", "P2", "P3"], now), order = List<Int>()
   faults: List<Fault?> = [:busy, none, :poor_contact(900), none, none]
   for fault in faults {
     turn = schedule.next() else panic("the schedule ended early")
@@ -30,7 +34,7 @@ test "other probes go ahead of a retry, and ties go in the order queued" {
 
 test "a turn that's taken out of order leaves the others in theirs" {
   now = Clock.monotonic()
-  var schedule = Schedule(["P1", "P2", "P3", "P4", "P5"], four_tries, now), order = List<Int>()
+  var schedule = untried_schedule(["P1", "P2", "P3", "P4", "P5"], now), order = List<Int>()
   schedule.count_attempt(Turn { position: 2, due: now }, none, now)
   schedule.postpone(Turn { position: 1, due: now }, now)
   while schedule.next() is some(turn) {
@@ -42,12 +46,12 @@ test "a turn that's taken out of order leaves the others in theirs" {
 }
 
 test "a schedule with no probes has nothing to do" {
-  expect Schedule([], four_tries, Clock.monotonic()).next() is none
+  expect untried_schedule([], Clock.monotonic()).next() is none
 }
 
 test "a resumed schedule keeps each wait and each overdue probe's place, on any clock" {
   start = Clock.monotonic()
-  var schedule = Schedule(["P1", "P2", "P3", "P4"], four_tries, start)
+  var schedule = untried_schedule(["P1", "P2", "P3", "P4"], start)
   schedule.count_attempt(Turn { position: 0, due: start }, :busy, start)
   schedule.count_attempt(Turn { position: 1, due: start }, none, start)
   schedule.count_attempt(Turn { position: 2, due: start }, :busy, start + 2s)
@@ -55,7 +59,7 @@ test "a resumed schedule keeps each wait and each overdue probe's place, on any 
   expect lines.map(line => line.wait) == [-1.5s, 0s, 500ms, -2.5s]
 
   now = start + each(-24h, 0s, 24h)
-  var resumed = Schedule.resume(lines, four_tries, now), turns = List<(Int, Duration)>()
+  var resumed = Schedule(lines, four_tries, now), turns = List<(Int, Duration)>()
   expect resumed.rechecks == schedule.rechecks
   while resumed.next() is some(turn) {
     turns.push((turn.position, turn.due - now))
