@@ -153,29 +153,12 @@ fn Queue.from_record(
     last timing.now returned now and every position, recheck in result.report() {
       any line: SavedLine {
         saved.resumes_as(line, recheck.probe, fixture, revised, repaired.has(recheck.probe))
-          and line.shows(recheck)
-          and identical(line.pads, result.footprints[position])
-          and result.schedule.is_due_at(position, now + line.wait)
-          and result.schedule.is_marked(
-            position,
-            line.was_interrupted
-              else (line.wait <= min(saved.retry().first_delay, saved.retry().max_delay)),
-            line.request is not none,
-          )
+          and result.stands_as(position, line, now)
       }
     }
   }
 
-  // Requests are in the order of their numbers in the record.
-  claim if succeeds {
-    every j, later in result.schedule.requested() {
-      every earlier in result.schedule.requested()[..j] {
-        saved.lines.get(result.report()[earlier.position].probe)?.request is some(a)
-          and saved.lines.get(result.report()[later.position].probe)?.request is some(b)
-          and a <= b
-      }
-    }
-  }
+  claim if succeeds { result.has_requests_in_the_order_of(saved) }
 
   // A probe only counts as passed or failed if it did so on these pads, and they haven't changed.
   claim if succeeds {
@@ -191,18 +174,21 @@ fn Queue.from_record(
   claim if succeeds { result.is_for(fixture, revised) }
 
   probes = fixture.affected_by(revised, saved.tolerance)
-  queued = Set.of(probes.map(probe => probe.name))
-  if repaired.first_where(name => not queued.has(name)) is some(name) { fail :not_queued(name) }
+  check_repairs(repaired, probes)
 
-  repairs = Set.of(repaired)
-  lines =
-    probes.map(probe => saved.resumed_line(probe.name, fixture, revised, repairs.has(probe.name)))
+  lines = saved.resumed_lines(probes, fixture, revised, repaired)
   retry = saved.retry()
   scheduled = List.filled_by(probes.size, at => lines[at].to_scheduled(probes[at].name, retry))
   footprints = lines.map(line => line.pads)
   Queue.assemble(
     fixture, revised, saved.tolerance, retry, probes, scheduled, footprints, handler_for,
   )
+}
+
+// Refuses the first of the repaired probes that isn't queued.
+fn check_repairs(repaired: [Text], probes: [AffectedProbe]) fails ResumeError {
+  queued = Set.of(probes.map(probe => probe.name))
+  if repaired.first_where(name => not queued.has(name)) is some(name) { fail :not_queued(name) }
 }
 
 // Makes a queue of these probes, given each one's line and footprint in the same order. Only the
@@ -258,11 +244,8 @@ fn Queue.record_at(self, now: MonotonicTime) -> Record {
   claim every name, _ in result.lines { @report().any(recheck => recheck.probe == name) }
   claim every position, recheck in @report() {
     result.lines.get(recheck.probe) is some(line)
-      and line.shows(recheck)
-      and identical(line.pads, @footprints[position])
-      and @schedule.is_due_at(position, now + line.wait)
-      and line.was_interrupted is some(was_interrupted)
-      and @schedule.is_marked(position, was_interrupted, line.request is not none)
+      and line.was_interrupted is not none
+      and @stands_as(position, line, now)
   }
 
   claim every number, turn in @schedule.requested() {
@@ -486,6 +469,31 @@ spec fn Queue.has_just_the_affected(
     and every stored in @handlers {
       fixture.lists_its_changed_pads(stored.made_for, revised, tolerance)
     }
+}
+
+// At this time, the probe at this position has just what the saved line says.
+spec fn Queue.stands_as(self, position: Size, line: SavedLine, now: MonotonicTime) -> Bool {
+  require position < @report().size
+
+  line.shows(@report()[position])
+    and identical(line.pads, @footprints[position])
+    and @schedule.is_due_at(position, now + line.wait)
+    and @schedule.is_marked(
+      position,
+      was_interrupted: line.may_have_been_interrupted(@schedule.retry),
+      is_requested: line.request is not none,
+    )
+}
+
+// Requests are in the order of their numbers in the record.
+spec fn Queue.has_requests_in_the_order_of(self, saved: Record) -> Bool {
+  every j, later in @schedule.requested() {
+    every earlier in @schedule.requested()[..j] {
+      saved.lines.get(@report()[earlier.position].probe)?.request is some(a)
+        and saved.lines.get(@report()[later.position].probe)?.request is some(b)
+        and a <= b
+    }
+  }
 }
 
 // Every line's pads still fit this fixture and revision, by the rule for carrying a line over.

@@ -4,7 +4,7 @@ import crc
 import json { Json }
 import time { Seconds }
 
-import ./fixture { Fixture }
+import ./fixture { AffectedProbe, Fixture }
 import ./footprint { Footprint }
 import ./outcome { Fault, Outcome, Recheck }
 import ./retry { Count, Retry }
@@ -84,8 +84,27 @@ pub fn Record.retry(self) -> Retry {
   Retry { first_delay: @first_delay, max_delay: @max_delay, max_attempts: @max_attempts }
 }
 
-// Returns the line that a queued probe resumes with.
-pub fn Record.resumed_line(
+// Returns the line that each queued probe resumes with.
+pub fn Record.resumed_lines(
+  self,
+  probes: [AffectedProbe],
+  fixture: Fixture,
+  revised: Revision,
+  repaired: [Text],
+) -> List<SavedLine> {
+  proved require every probe in probes { fixture.has_probe(probe.name) }
+
+  claim result.size == probes.size
+  claim every at, probe in probes {
+    @resumes_as(result[at], probe.name, fixture, revised, repaired.has(probe.name))
+      and result[at].is_possible(@retry().max_attempts)
+  }
+
+  repairs = Set.of(repaired)
+  probes.map(probe => @resumed_line(probe.name, fixture, revised, repairs.has(probe.name)))
+}
+
+fn Record.resumed_line(
   self,
   probe: Str,
   fixture: Fixture,
@@ -131,6 +150,13 @@ pub spec fn SavedLine.shows(self, recheck: Recheck) -> Bool {
   @outcome == recheck.outcome
     and @attempts == recheck.attempts
     and @last_fault == recheck.last_fault
+}
+
+// A record from before there were requests doesn't say which probes were interrupted. One that was
+// must stay behind those that were already due, so any that could have been is treated that way. It
+// can't have been if it has longer to wait than an interruption gives.
+pub spec fn SavedLine.may_have_been_interrupted(self, retry: Retry) -> Bool {
+  @was_interrupted else (@wait <= min(retry.first_delay, retry.max_delay))
 }
 
 // The rule for resuming: a probe's line is carried over exactly, or else it starts afresh.

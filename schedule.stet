@@ -349,6 +349,7 @@ pub spec fn Schedule.is_due_at(self, position: Int, time: MonotonicTime) -> Bool
   every turn in @turns.items() { turn.position != position or turn.due == time }
 }
 
+// If this probe has a turn coming, that has just these two marks.
 pub spec fn Schedule.is_marked(
   self,
   position: Int,
