@@ -4,6 +4,8 @@ pub module
 
 must only panic explicitly
 
+part run_terms
+
 import runs
 import tasks
 
@@ -293,126 +295,69 @@ pub fn Queue.request_first(edit self, probe: Str) fails RequestError {
 // there. The time limit doesn't interrupt a handler, which may be in the middle of moving the
 // fixture.
 pub fn Queue.run(edit self, time_limit: Duration = forever) uses Clock, tasks {
+  // What a run leaves alone
+  // -----------------------
   // No probe joins or leaves the report, and one that has passed or failed stays as it was.
   claim follows_from(old @schedule.rechecks, @schedule.rechecks)
   claim @schedule.retry == old @schedule.retry
   claim @tolerance == old @tolerance and identical(@footprints, old @footprints)
 
-  // Only `attempt` calls a handler, so the claims about its calls cover them all.
-  claim never uses StoredHandler.call except [Queue.attempt]
-
-  // It keeps its schedule, since a new one would forget each probe's wait.
+  // A new schedule would forget each probe's wait, and a new request would bring back a used one.
   claim never uses Schedule.new except [StoredHandler.call]
-
-  // Only the caller makes a request, so one that's used up stays used up.
   claim never uses Schedule.request except [StoredHandler.call]
 
-  // It has no other waits of its own, so the claims about the time limit and cancels cover them
-  // all. `self` lets off the handlers that the queue holds.
-  claim never uses tasks except [timing.sleep, Lookout.may_carry_on, Lookout.is_canceled, self]
+  // Attempts
+  // --------
+  // Only `attempt` calls a handler, so the claims about its calls cover them all.
+  claim never uses StoredHandler.call except [Queue.attempt]
+  claim before Queue.attempt(_, position) { is_next_and_due(position) }
 
-  // The report has each attempt that was counted, and no others.
+  // Each is counted once, for its own probe, before the next starts. Any delay runs from its end.
+  claim before Queue.attempt(_, _) {
+    Queue.attempt.calls.size == Schedule.count_attempt.calls.size
+  }
+
+  claim before Schedule.count_attempt(_, turn, fault, ended) {
+    one_attempt_is_uncounted()
+      and last_attempt_gave(turn.position, fault)
+      and last_attempt_ended_at(ended)
+  }
+
   claim @schedule.total_attempts()
     == (old @schedule).total_attempts() + Schedule.count_attempt.calls.size
 
-  // What's counted is what the last attempt gave, and it's counted for the probe that was tried.
-  claim before Schedule.count_attempt(_, turn, fault, _) {
-    last Queue.attempt(_, position) returned answer
-      and answer == fault
-      and turn.position == position
-  }
+  // The time limit
+  // --------------
+  // It has no other waits of its own, so the claims about the time limit and stops cover them all.
+  // `self` lets off the handlers that the queue holds.
+  claim never uses tasks except [timing.sleep, Lookout.may_carry_on, Lookout.is_canceled, self]
+  claim before Queue.attempt(_, _) { has_time_left(time_limit) }
+  claim before timing.sleep(time) { is_until_next_turn_or_limit(time, time_limit) }
 
-  // No attempt is counted twice, so a probe isn't given up on early.
-  claim before Schedule.count_attempt(_, _, _, _) {
-    Queue.attempt.calls.size == Schedule.count_attempt.calls.size + 1
-  }
+  // It only leaves a probe pending at the time limit, or after a stop.
+  claim @is_done()
+    or (last timing.now returned now and now >= end_of(time_limit))
+    or Lookout.may_carry_on returned false
+    or Lookout.is_canceled returned true
 
-  // An attempt goes to the latest request that may start, or else to the earliest turn. None starts
-  // before it's due.
-  claim before Queue.attempt(_, position) {
-    last Schedule.next returned some(earliest)
-      and last timing.now returned now
-      and last Schedule.requested_turn(_, asked_at) returned requested
-      and asked_at == now
-      and (requested else earliest).position == position
-      and (requested else earliest).due <= now
-      and (after Schedule.count_attempt returned _ { Schedule.next called })
-      and (after Schedule.count_attempt returned _ { Schedule.requested_turn called })
-  }
+  // Stops
+  // -----
+  claim before Queue.attempt(_, _) { no_stop_before_attempt() }
 
-  // No attempt starts after the time limit, by a clock that was read since the last wait.
-  claim before Queue.attempt(_, _) {
-    last timing.now returned now
-      and now < end_of(time_limit)
-      and (after timing.sleep returned _ { timing.now called })
-      and (after Lookout.may_carry_on returned _ { timing.now called })
-      and (after Queue.attempt returned _ { timing.now called })
-  }
-
-  // It only sleeps until the next attempt is due, or the time limit if that's sooner.
-  claim before timing.sleep(time) {
-    last Schedule.next returned some(turn)
-      and last timing.now returned now
-      and time == min(turn.due, end_of(time_limit)) - now
-  }
-
-  // A delay counts from the end of the attempt.
-  claim before Schedule.count_attempt(_, _, _, ended) {
-    last timing.now returned now
-      and now == ended
-      and after Queue.attempt returned _ { timing.now called }
-  }
-
-  // A fault is only counted if the task still wasn't canceled when the handler ended.
-  claim before Schedule.count_attempt(_, _, fault, _) {
-    fault is none
-      or (last Lookout.is_canceled returned false
-        and after Queue.attempt returned _ { Lookout.is_canceled called })
-  }
-
-  // A pass is never thrown away, and a fault only is after a cancel.
+  // A pass is always counted, and a fault is unless a stop had arrived when its handler ended.
   claim after Queue.attempt returned none { Schedule.count_attempt called }
   claim after Queue.attempt returned some(_) {
     Schedule.count_attempt called or Lookout.is_canceled returned true
   }
 
-  // A probe whose attempt was interrupted isn't left at the front, to hold up the next run too.
-  claim not Lookout.is_canceled returned true
-    or (last Queue.attempt(_, position) returned _
-      and last timing.now returned ended
-      and (after Queue.attempt returned _ { timing.now called })
-      and @schedule.is_due_at(
-        position,
-        ended + min(@schedule.retry.first_delay, @schedule.retry.max_delay),
-      ))
+  claim before Schedule.count_attempt(_, _, fault, _) { fault is none or no_stop_after_attempt() }
 
-  // Only an interrupted attempt is put off, and only once. So a cancel that comes between attempts,
-  // or during a wait for one, changes no probe's turn.
+  // An interrupted probe is put off, once, so that it doesn't hold up the next run too. No other
+  // is, so a stop that comes between attempts, or during a wait for one, changes no probe's turn.
+  claim not Lookout.is_canceled returned true or last_attempt_is_put_off(@schedule)
   claim before Schedule.postpone(_, turn, _) {
-    last Queue.attempt(_, position) returned some(_)
-      and turn.position == position
-      and Queue.attempt.calls.size == Schedule.count_attempt.calls.size + 1
-      and last Lookout.is_canceled returned true
-      and Schedule.postpone never called
+    last_attempt_was_interrupted(turn.position) and Schedule.postpone never called
   }
-
-  // Each attempt is counted before the next one starts.
-  claim before Queue.attempt(_, _) {
-    Queue.attempt.calls.size == Schedule.count_attempt.calls.size
-  }
-
-  // No attempt starts once a cancel has arrived.
-  claim before Queue.attempt(_, _) {
-    last Lookout.may_carry_on returned true
-      and (after timing.sleep returned _ { Lookout.may_carry_on called })
-      and (after Queue.attempt returned _ { Lookout.may_carry_on called })
-  }
-
-  // It only leaves a probe pending at the time limit, or after a cancel.
-  claim @is_done()
-    or (last timing.now returned now and now >= end_of(time_limit))
-    or Lookout.may_carry_on returned false
-    or Lookout.is_canceled returned true
 
   deadline = timing.now() + time_limit
   var lookout = Lookout()
@@ -443,6 +388,7 @@ fn Queue.attempt(self, position: Size) -> Fault? {
   proved require position < @handlers.size and @report()[position].outcome == :pending
 
   // The caller has just checked its time limit and for a cancel, and a wait would make that stale.
+  // `self` lets off the handlers that the queue holds, which may wait once they've started.
   claim never uses tasks except [self]
 
   // It calls this probe's own handler once, and returns what that gave.
@@ -519,15 +465,4 @@ internal proof fn an_unchanged_queue_keeps_its_lines(
   claim if queue.record_at(now).resumes_as(line, recheck.probe, fixture, revised, false) {
     line.shows(recheck) and queue.schedule.is_due_at(position, now + line.wait)
   }
-}
-
-spec fn follows_from(before: [Recheck], after: [Recheck]) -> Bool {
-  after.size == before.size and every position, was in before {
-    after[position].probe == was.probe and (was.outcome == :pending or after[position] == was)
-  }
-}
-
-// A run's time limit counts from its first look at the clock.
-spec fn end_of(time_limit: Duration) -> MonotonicTime {
-  (timing.now.calls.first()?.result else MonotonicTime.distant_past()) + time_limit
 }
