@@ -14,6 +14,10 @@ fn footprint_on(
 ) -> Footprint {
   var fixture = Fixture(revision_with(built))
   fixture.add_probe("P1", pads)
+
+  // `stet test` prints a MAY PANIC note here, from trying a name that the fixture doesn't have.
+  // It's harmless: callers can't reach `of`, and each of our own calls is proved to pass a real
+  // probe.
   of(fixture, "P1", revision_with(revised))
 }
 

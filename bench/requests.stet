@@ -1,6 +1,6 @@
 // Asks for probes to go first in a queue that's far larger than a real one, on the real clock.
 
-import recheck { Fault, Fixture, Pad, Queue, Revision }
+import recheck { Fixture, Pad, Queue, Revision }
 
 const probe_count = 300_000
 const request_count = 200

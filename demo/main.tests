@@ -1,17 +1,10 @@
 import system { FakeLog, FakeStdout }
 
+const expected: [u8] = embed "expected.txt"
+
 test "the demo shows all three outcomes, and leaves P1 alone" {
   var stdout = FakeStdout.new()
   code = with Console = edit stdout, Log = FakeLog.new() { main() }
   expect code == 0
-  expect stdout.out.utf8_lossy().lines() == [
-    "After 100 ms:",
-    "  P2: pending after 1 attempt (last fault: the fixture was busy)",
-    "  P3: passed after 1 attempt",
-    "  P4: pending after 1 attempt (last fault: poor contact, 2400 milliohms)",
-    "At the end:",
-    "  P2: passed after 2 attempts (last fault: the fixture was busy)",
-    "  P3: passed after 1 attempt",
-    "  P4: failed after 4 attempts (last fault: poor contact, 2400 milliohms)",
-  ]
+  expect stdout.out.utf8_lossy() == expected.utf8_lossy()
 }

@@ -4,10 +4,9 @@
 set -e
 mkdir -p tmp
 sh -c "$(sed -n 's/^    \(stet build demo.*\)/\1/p' README.md)" > tmp/demo.log
-sed -n '/^At the end:/,$p' tmp/demo.log > tmp/demo.end
-diff - tmp/demo.end <<REPORT
-At the end:
-  P2: passed after 2 attempts (last fault: the fixture was busy)
-  P3: passed after 1 attempt
-  P4: failed after 4 attempts (last fault: poor contact, 2400 milliohms)
-REPORT
+
+# On the real clock, the first report depends on how busy the machine is.
+last_report() { sed -n '/^At the end:/,$p' "$1"; }
+last_report demo/expected.txt > tmp/demo.expected
+test -s tmp/demo.expected
+last_report tmp/demo.log | diff tmp/demo.expected -
