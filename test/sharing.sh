@@ -38,7 +38,7 @@ fn main() {
 }
 
 PROGRAM
-sed -n '/^## Sharing a revision/,/^## /p' README.md | sed -n '/^```stet$/,/^```$/{/^```/!p;}' \
+sed -n '/^### Sharing a revision/,/^## /p' README.md | sed -n '/^```stet$/,/^```$/{/^```/!p;}' \
   >> tmp/sharing.stet
 stet build tmp/sharing.stet -o tmp/sharing
 tmp/sharing > tmp/sharing.log
